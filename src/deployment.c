@@ -1,0 +1,63 @@
+// The C side of deployment.stet. It reports what the C library says, and leaves the rest to Stet.
+#define _GNU_SOURCE
+#include <dirent.h>
+#include <errno.h>
+#include <fcntl.h>
+#include <string.h>
+#include <sys/stat.h>
+#include <unistd.h>
+#include "stet.h"
+
+// Returns root/path as a C string, or NULL if a zero byte would make it name something else.
+static const char *full_path(Text root, Bytes path) {
+  char *joined = stet_allocate(root.size + 1 + path.size + 1);
+  char *end = mempcpy(joined, root.data, root.size);
+  *end++ = '/';
+  if (path.size > 0) end = mempcpy(end, path.data, path.size);
+  return strlen(joined) == (size_t)(end - joined) ? joined : NULL;
+}
+
+static StetOutcome fail_with_errno(int error) { return stet_fail("%s", strerror(error)); }
+
+static FileType file_type_of(mode_t mode) {
+  return S_ISDIR(mode) ? FileType_folder : S_ISLNK(mode) ? FileType_link : FileType_other;
+}
+
+// Returns 0, or else the errno that kept the listing from being complete.
+static int read_entries(DIR *folder, ListedList *entries) {
+  for (;;) {
+    errno = 0;
+    struct dirent *entry = readdir(folder);
+    if (!entry) return errno;
+    const char *name = entry->d_name;
+    if (strcmp(name, "..") == 0) continue;
+
+    // Some file systems give no d_type. Asking about "." too finds a folder that can be read but
+    // not entered, even an empty one.
+    struct stat status;
+    if (fstatat(dirfd(folder), name, &status, AT_SYMLINK_NOFOLLOW) != 0) return errno;
+    if (strcmp(name, ".") == 0) continue;
+    stet_push(entries, (Listed){stet_bytes(name, strlen(name)), file_type_of(status.st_mode)});
+  }
+}
+
+static StetOutcome deployment_list(Text root, Bytes path, StetOutcome ok(ListedList result)) {
+  const char *location = full_path(root, path);
+  if (!location) return fail_with_errno(EINVAL);
+  DIR *folder = opendir(location);
+  if (!folder) return fail_with_errno(errno);
+
+  ListedList entries = {0};
+  int error = read_entries(folder, &entries);
+  closedir(folder);
+  return error ? fail_with_errno(error) : ok(entries);
+}
+
+static StetOutcome deployment_read_link(Text root, Bytes path, int64_t buffer_size,
+                                        StetOutcome ok(Bytes result)) {
+  const char *location = full_path(root, path);
+  if (!location) return fail_with_errno(EINVAL);
+  uint8_t *buffer = stet_allocate(buffer_size);
+  ssize_t size = readlink(location, (char *)buffer, buffer_size);
+  return size < 0 ? fail_with_errno(errno) : ok((Bytes){buffer, size});
+}

@@ -1,0 +1,32 @@
+// These tests call the real C code. Its copy of testdata/ can't hold links, so reading one is left
+// to the scripts in test/.
+
+fn listing(path: [u8]) -> List<Text> {
+  entries = Deployment.list(grants.readable("testdata/release"), path)
+  entries.map(entry => "{entry.name.utf8_lossy()}: {entry.file_type}").sorted()
+}
+
+test "a listing has each name and its type" {
+  expect listing("") == ["VERSION: other", "bin: folder"]
+  expect listing("bin") == ["app: other"]
+}
+
+test "a folder that can't be listed is a failure, and not an empty list" {
+  expect listing("lib") fails glue.LibraryError { message: "No such file or directory" }
+  expect listing("VERSION") fails glue.LibraryError { message: "Not a directory" }
+}
+
+test "a zero byte can't cut a path short" {
+  expect listing("bin\0lib") fails glue.LibraryError { message: "Invalid argument" }
+}
+
+test "readlink's errors are passed on" {
+  root = grants.readable("testdata/release")
+  expect Deployment.read_link(root, "VERSION", 16) fails glue.LibraryError {
+    message: "Invalid argument",
+  }
+
+  expect Deployment.read_link(root, "latest", 16) fails glue.LibraryError {
+    message: "No such file or directory",
+  }
+}
