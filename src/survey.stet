@@ -1,0 +1,59 @@
+// Reads the deployment folder into a Tree. It never enters a link, so it stays inside the folder.
+
+import grants
+import ./deployment { Deployment, Listed }
+import ./tree { Gap, Id, Kind, Tree, child_path, max_folder_depth, max_path_bytes, root }
+
+// The extra byte tells the longest allowed target from one that was cut short.
+const buffer_size = max_path_bytes + 1
+
+// Fails if the folder itself can't be listed. Trouble below it becomes an unknown entry.
+pub fn survey(folder: grants.Readable) -> Tree {
+  var tree = Tree.new()
+  add_contents(folder, edit tree, root, Deployment.list(folder, ""), depth: 1)
+  tree
+}
+
+// `depth` is how many names the path of each of these entries has.
+fn add_contents(
+  folder: grants.Readable,
+  edit tree: Tree,
+  parent: Id,
+  take listing: List<Listed>,
+  depth: Int,
+) {
+  parent_path = tree.path(parent)
+  listing.sort_by(listed => listed.name[..])
+  for listed in listing {
+    path = child_path(parent_path, listed.name)
+    match listed.file_type {
+      :other => _ = tree.add(parent, listed.name, :file)
+      :link => _ = tree.add(parent, listed.name, read_link(folder, path))
+      :folder => {
+        contents = list_folder(folder, path, depth) catch gap {
+          _ = tree.add(parent, listed.name, :unknown(gap))
+          continue
+        }
+
+        id = tree.add(parent, listed.name, :folder)
+        add_contents(folder, edit tree, id, contents, depth + 1)
+      }
+    }
+  }
+}
+
+fn list_folder(folder: grants.Readable, path: [u8], depth: Int) -> List<Listed> {
+  if depth > max_folder_depth { fail Gap.too_deep }
+  if path.size > max_path_bytes { fail Gap.path_too_long }
+  Deployment.list(folder, path) catch e { fail Gap.unreadable(e.message) }
+}
+
+fn read_link(folder: grants.Readable, path: [u8]) -> Kind {
+  if path.size > max_path_bytes { return :unknown(:path_too_long) }
+  answer = Deployment.read_link(folder, path, buffer_size) catch e {
+    return :unknown(:unreadable(e.message))
+  }
+
+  // readlink doesn't say whether there was more, so a full buffer can't be trusted.
+  if answer.size >= buffer_size { :unknown(:target_too_long) } else { :link(answer) }
+}

@@ -1,0 +1,53 @@
+import glue
+import ./fake_deployment { deployment_of }
+
+fn surveyed(lines: [Text]) -> Tree {
+  with Deployment = deployment_of(lines) { survey(grants.readable("release")) }
+}
+
+fn last_kind(lines: [Text]) -> Kind {
+  surveyed(lines).entries.last()?.kind else panic("a tree has a root")
+}
+
+fn nested_folders(depth: Int) -> List<Text> { List.filled_by(depth, at => "d/".repeat(at + 1)) }
+
+test "entries are in order of path, whatever order they're listed in" {
+  tree = surveyed(["z", "lib/", "lib/b -> a", "lib/a", "app -> lib"])
+  expect List.filled_by(tree.entries.size, id => tree.path(id).utf8_lossy())
+    == ["", "app", "lib", "lib/a", "lib/b", "z"]
+  expect tree.entries.map(entry => entry.kind)
+    == [:folder, :link(copy "lib".bytes), :folder, :file, :link(copy "a".bytes), :file]
+}
+
+test "a linked directory isn't entered" with Deployment = deployment_of(["up -> ..", "lib/"]) {
+  _ = survey(grants.readable("release"))
+  expect Deployment.list.calls.map(call => call.args.path.utf8_lossy()) == ["", "lib"]
+}
+
+test "a target that fills the buffer isn't trusted" {
+  longest = "x".repeat(2048)
+  expect last_kind(["a -> {longest}"]) == :link(copy longest.bytes)
+  expect last_kind(["a -> {longest}{each("x", "/../..")}"]) == :unknown(:target_too_long)
+}
+
+test "a link or a folder whose path is too long is unknown" {
+  folder = "{"d".repeat(2046)}/"
+  ending = each("/", " -> b")
+  expect last_kind([folder, "{folder}a{ending}"]) is :folder | :link(_)
+  expect last_kind([folder, "{folder}aa{ending}"]) == :unknown(:path_too_long)
+}
+
+test "a folder that's too deep is unknown" {
+  expect last_kind(nested_folders(256)) == :folder
+  expect last_kind(nested_folders(each(257, 258))) == :unknown(:too_deep)
+}
+
+test "what can't be read is unknown, and the survey goes on" {
+  denied = Kind.unknown(:unreadable("Permission denied"))
+  expect surveyed(["!a/", "a/hidden -> ..", "!b -> c", "c"]).entries.map(entry => entry.kind)
+    == [:folder, denied, denied, :file]
+}
+
+test "a survey fails if the folder itself can't be read" {
+  expect surveyed(["!/"]) fails glue.LibraryError { message: "Permission denied" }
+}
