@@ -3,6 +3,8 @@
 import glue
 import grants
 import ./deployment { Deployment, FileType, Listed }
+import ./survey { survey }
+import ./tree { Tree }
 
 data Item { path: Text, file_type: FileType, target: Text = "", is_denied: Bool }
 
@@ -11,6 +13,10 @@ pub type FakeDeployment { items: List<Item> }
 // Each line is "file", "folder/" or "link -> target". One that starts with "!" can't be read.
 pub fn deployment_of(lines: [Text]) -> FakeDeployment {
   FakeDeployment { items: lines.map(line => parse_item(line)) }
+}
+
+pub fn tree_of(lines: [Text]) -> Tree {
+  with Deployment = deployment_of(lines) { survey(grants.readable("release")) }
 }
 
 fn parse_item(line: Str) -> Item {

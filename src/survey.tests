@@ -1,18 +1,14 @@
 import glue
-import ./fake_deployment { deployment_of }
-
-fn surveyed(lines: [Text]) -> Tree {
-  with Deployment = deployment_of(lines) { survey(grants.readable("release")) }
-}
+import ./fake_deployment { deployment_of, tree_of }
 
 fn last_kind(lines: [Text]) -> Kind {
-  surveyed(lines).entries.last()?.kind else panic("a tree has a root")
+  tree_of(lines).entries.last()?.kind else panic("a tree has a root")
 }
 
 fn nested_folders(depth: Int) -> List<Text> { List.filled_by(depth, at => "d/".repeat(at + 1)) }
 
 test "entries are in order of path, whatever order they're listed in" {
-  tree = surveyed(["z", "lib/", "lib/b -> a", "lib/a", "app -> lib"])
+  tree = tree_of(["z", "lib/", "lib/b -> a", "lib/a", "app -> lib"])
   expect List.filled_by(tree.entries.size, id => tree.path(id).utf8_lossy())
     == ["", "app", "lib", "lib/a", "lib/b", "z"]
   expect tree.entries.map(entry => entry.kind)
@@ -44,10 +40,10 @@ test "a folder that's too deep is unknown" {
 
 test "what can't be read is unknown, and the survey goes on" {
   denied = Kind.unknown(:unreadable("Permission denied"))
-  expect surveyed(["!a/", "a/hidden -> ..", "!b -> c", "c"]).entries.map(entry => entry.kind)
+  expect tree_of(["!a/", "a/hidden -> ..", "!b -> c", "c"]).entries.map(entry => entry.kind)
     == [:folder, denied, denied, :file]
 }
 
 test "a survey fails if the folder itself can't be read" {
-  expect surveyed(["!/"]) fails glue.LibraryError { message: "Permission denied" }
+  expect tree_of(["!/"]) fails glue.LibraryError { message: "Permission denied" }
 }

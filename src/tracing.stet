@@ -7,7 +7,7 @@ import ./tree { Gap, Id, Target, Tree, root }
 pub const max_hops = 40
 
 pub type Problem =
-  | steps_above_root
+  | steps_above_root(link: Id)  // This is the link whose target has the "..".
   | absolute_target
   | comes_back_to(Id)
   | empty_target
@@ -19,7 +19,7 @@ pub type Problem =
 pub type Verdict = outside | looping | dangling | unresolved
 
 pub table verdict(problem: Problem) -> Verdict {
-  :steps_above_root or :absolute_target               => :outside
+  :steps_above_root(_) or :absolute_target            => :outside
   :comes_back_to(_)                                   => :looping
   :empty_target or :missing(_, _) or :not_a_folder(_) => :dangling
   :too_many_hops or :unknown(_, _)                    => :unresolved
@@ -53,30 +53,31 @@ fn resolve(tree: Tree, id: Id, pending: [Id], edit hops: List<Id>) -> Id {
       hops.push(id)
       if target.is_empty() { fail Problem.empty_target }
       if target[0] == '/' { fail Problem.absolute_target }
-      walk(tree, entry.parent, target, pending + [id], edit hops)
+      walk(tree, id, target, pending + [id], edit hops)
     }
   }
 }
 
 // Resolves each component before it reads the next, so ".." goes to the parent of where a linked
 // directory really is, and doesn't just cancel the name before it.
-fn walk(tree: Tree, start: Id, target: Target, pending: [Id], edit hops: List<Id>) -> Id {
-  var here = start
+fn walk(tree: Tree, link: Id, target: Target, pending: [Id], edit hops: List<Id>) -> Id {
+  var here = tree.entries[link].parent
   for name in target.split('/') {
-    here = resolve(tree, step(tree, here, name), pending, edit hops)
+    here = resolve(tree, step(tree, link, here, name), pending, edit hops)
   }
 
   here
 }
 
-// Returns the entry that one component names, which may be a link. A doubled or final slash gives
-// an empty name.
-fn step(tree: Tree, here: Id, name: [u8]) -> Id {
+// Returns the entry that one component of a link's target names, which may be another link. A
+// doubled or final slash gives an empty name.
+fn step(tree: Tree, link: Id, here: Id, name: [u8]) -> Id {
   entry = tree.entries[here]
   if entry.kind is not :folder { fail Problem.not_a_folder(here) }
   if name.is_empty() or name == "." { return here }
   if name == ".." {
-    return if here == root { fail Problem.steps_above_root } else { entry.parent }
+    if here == root { fail Problem.steps_above_root(link) }
+    return entry.parent
   }
 
   entry.children.get(name) else fail Problem.missing(here, name)

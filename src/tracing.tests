@@ -1,11 +1,8 @@
-import grants
-import ./deployment { Deployment }
-import ./fake_deployment { deployment_of }
-import ./survey { survey }
+import ./fake_deployment { tree_of }
 
 // Traces the link named "start", and returns its hops and then its verdict or where it arrives.
 fn traced(lines: [Text]) -> Text {
-  tree = with Deployment = deployment_of(lines) { survey(grants.readable("release")) }
+  tree = tree_of(lines)
   start = tree.entries[root].children.get("start") else panic("each case has a start")
   trace = trace_entry(tree, start)
   hops = trace.hops.map(id => tree.path(id).utf8_lossy()).join(" ")

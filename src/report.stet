@@ -1,0 +1,71 @@
+// Words an audit for the release engineer.
+
+import ./audit { Audit, Finding }
+import ./tracing { Problem, Verdict, max_hops, verdict }
+import ./tree { Gap, Id, Tree, child_path, max_folder_depth, max_path_bytes }
+
+// Returns the verdict, a line for each hop and then the reason, each ending in a newline.
+pub fn describe(tree: Tree, finding: Finding) -> Text {
+  var text = "{verdict(finding.problem)}: {shown_path(tree, finding.id)}\n"
+  for index, hop in finding.hops {
+    :link(target) = tree.entries[hop].kind else panic("only a link is a hop")
+    text.add("  {index + 1}. {shown_path(tree, hop)} -> {shown(target)}\n")
+  }
+
+  text + "  {reason(tree, finding.problem)}\n"
+}
+
+pub fn summary(audit: Audit) -> Text {
+  sound = audit.sound_links.with_noun("sound link", "sound links")
+  if audit.passes() { return "passed: {sound}\n" }
+
+  counts = Verdict.all.map(each_verdict => {
+    count = audit.findings.count(finding => verdict(finding.problem) == each_verdict)
+    "{count.with_commas()} {each_verdict}"
+  })
+
+  "FAILED: {counts.join(", ")}, and {sound}\n"
+}
+
+fn reason(tree: Tree, problem: Problem) -> Text {
+  match problem {
+    :steps_above_root(link) =>
+      "a \"..\" in the target of {shown_path(tree, link)} steps out of the deployment folder"
+    :absolute_target => "an absolute target names a place on the machine, not in what is shipped"
+    :comes_back_to(link) => "this comes back to {shown_path(tree, link)}, which isn't resolved yet"
+    :empty_target => "an empty target names nothing"
+    :missing(folder, name) => "{shown(child_path(tree.path(folder), name))} doesn't exist"
+    :not_a_folder(id) => "{shown_path(tree, id)} isn't a folder"
+    :too_many_hops => "this takes more than {max_hops} hops"
+    :unknown(id, gap) => "{shown_path(tree, id)} {gap_reason(gap)}"
+  }
+}
+
+fn gap_reason(gap: Gap) -> Text {
+  match gap {
+    :too_deep => "is more than {max_folder_depth} folders deep"
+    :path_too_long => "has a path of more than {max_path_bytes} bytes"
+    :target_too_long => "has a target of more than {max_path_bytes} bytes, which may be cut short"
+    :unreadable(message) => "can't be read: {message}"
+  }
+}
+
+fn shown_path(tree: Tree, id: Id) -> Text { shown(tree.path(id)) }
+
+// Quotes and escapes a path unless it's one plain word, so that a name can't forge a line of the
+// report or send commands to the terminal.
+fn shown(path: [u8]) -> Text {
+  var text = "", at = 0
+  while at < path.size {
+    if path.decode_char(at) is some((char, size)) and not char.is_unsafe_to_print() {
+      if char is '"' | '\\' { text.push('\\') }
+      text.push_char(char)
+      at += size
+    } else {
+      text.add("\\x{path[at].hex(2)}")
+      at += 1
+    }
+  }
+
+  if text.is_empty() or text.has(' ') or text.has('\\') { "\"{text}\"" } else { text }
+}

@@ -1,0 +1,61 @@
+import ./fake_deployment { tree_of }
+
+fn first_finding(lines: [Text]) -> Text {
+  tree = tree_of(lines)
+  describe(tree, Audit.of(tree).findings[0])
+}
+
+fn first_reason(lines: [Text]) -> Text {
+  first_finding(lines).lines().last()?.trim() else panic("a finding has a reason")
+}
+
+test "a finding shows each hop, and which target steps out" {
+  expect first_finding(["a/", "a/key -> top/../key", "a/top -> .."]) == """
+    outside: a/key
+      1. a/key -> top/../key
+      2. a/top -> ..
+      a ".." in the target of a/key steps out of the deployment folder
+
+    """
+}
+
+test "a folder that can't be read is a finding with no hops" {
+  expect first_finding(["!a/"]) == "unresolved: a\n  a can't be read: Permission denied\n"
+}
+
+test "each problem has its reason" {
+  expect first_reason(["a -> /etc"]).starts_with("an absolute target")
+  expect first_reason(["a -> b", "b -> c", "c -> b"])
+    == "this comes back to b, which isn't resolved yet"
+  expect first_reason(["a -> "]) == "an empty target names nothing"
+  expect first_reason(["a -> b/gone/x", "b -> lib", "lib/"]) == "lib/gone doesn't exist"
+  expect first_reason(["a -> b/x", "b -> app", "app"]) == "app isn't a folder"
+  expect first_reason(["a -> {"b/".repeat(40)}", "b -> ."]) == "this takes more than 40 hops"
+  expect first_reason(["a -> {"x".repeat(2049)}"])
+    == "a has a target of more than 2048 bytes, which may be cut short"
+  expect first_reason(["{"x".repeat(2049)}/"]).ends_with("x has a path of more than 2048 bytes")
+  expect first_reason(List.filled_by(257, at => "d/".repeat(at + 1)))
+    .ends_with("/d is more than 256 folders deep")
+}
+
+test "the summary counts each verdict" {
+  expect summary(Audit.of(tree_of([]))) == "passed: 0 sound links\n"
+  expect summary(Audit.of(tree_of(["a -> b", "b", "c/"]))) == "passed: 1 sound link\n"
+  expect summary(Audit.of(tree_of(["a -> ..", "b -> /", "c -> c", "d -> .", "!e/"])))
+    == "FAILED: 2 outside, 1 looping, 0 dangling, 1 unresolved, and 1 sound link\n"
+}
+
+expect shown("lib/café.so") == "lib/café.so"
+expect shown("") == `""`
+expect shown("a -> b") == `"a -> b"`
+expect shown("a\npassed") == `"a\x0apassed"`
+expect shown(`"\x0a`) == `"\"\\x0a"`
+expect shown([0x1b, 0xff]) == `"\x1b\xff"`
+
+test "no name puts an unsafe character in the report" (path: List<u8>) {
+  for char in shown(path).chars { expect not char.is_unsafe_to_print() }
+}
+
+test "different names never look the same" (a: List<u8>, b: List<u8>) {
+  expect (shown(a) == shown(b)) == (a == b)
+}
