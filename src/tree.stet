@@ -44,8 +44,6 @@ pub fn Tree.path(self, id: Id) -> List<u8> {
   child_path(@path(entry.parent), entry.name)
 }
 
-pub fn child_path(take folder: List<u8>, name: [u8]) -> List<u8> {
-  if not folder.is_empty() { folder.push('/') }
-  folder.extend(name)
-  folder
+pub fn child_path(folder: [u8], name: [u8]) -> List<u8> {
+  if folder.is_empty() { name } else { concat([folder, "/", name]) }
 }

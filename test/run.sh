@@ -1,0 +1,90 @@
+#!/bin/sh
+# Runs the built program on real folders, and compares its whole output and its exit code.
+set -eu
+
+# Usage: check EXIT_CODE ARGUMENT... < EXPECTED_OUTPUT
+check() {
+  expected_code=$1
+  shift
+  code=0
+  "$PROGRAM" "$@" > output 2>&1 < /dev/null || code=$?
+  diff -u - output
+  test "$code" = "$expected_code"
+}
+
+mkdir -p release/lib release/config
+touch release/lib/libapp.so.1 secret
+mkfifo release/pipe
+ln -s libapp.so.1 release/lib/libapp.so
+ln -s .. release/config/top
+ln -s config/top/config/top/lib/libapp.so release/twice
+ln -s pipe release/control
+ln -s release current
+
+# The folder itself may be named through a link.
+for folder in release release/ current "$PWD/release"; do
+  echo 'passed: 4 sound links' | check 0 "$folder"
+done
+
+ln -s top/../secret release/config/key
+ln -s /etc/hosts release/hosts
+ln -s libold.so.1 release/lib/libold.so
+ln -s pong release/ping
+ln -s ping release/pong
+ln -s "$(printf 'gone\377')" "release/$(printf 'two\nlines')"
+check 1 release <<'END'
+outside: config/key
+  1. config/key -> top/../secret
+  2. config/top -> ..
+  a ".." in the target of config/key steps out of the deployment folder
+
+outside: hosts
+  1. hosts -> /etc/hosts
+  an absolute target names a place on the machine, not in what is shipped
+
+dangling: lib/libold.so
+  1. lib/libold.so -> libold.so.1
+  lib/libold.so.1 doesn't exist
+
+looping: ping
+  1. ping -> pong
+  2. pong -> ping
+  this comes back to ping, which isn't resolved yet
+
+looping: pong
+  1. pong -> ping
+  2. ping -> pong
+  this comes back to pong, which isn't resolved yet
+
+dangling: "two\x0alines"
+  1. "two\x0alines" -> "gone\xff"
+  "gone\xff" doesn't exist
+
+FAILED: 2 outside, 2 looping, 2 dangling, 0 unresolved, and 4 sound links
+END
+
+# The part of "cut" that fits in readlink's buffer is a sound path, and the whole of it leaves.
+mkdir long
+longest=$(printf './%.0s' $(seq 1024))
+ln -s "$longest" long/fits
+ln -s "$longest./.." long/cut
+check 1 long <<'END'
+unresolved: cut
+  cut has a target of more than 2048 bytes, which may be cut short
+
+FAILED: 0 outside, 0 looping, 0 dangling, 1 unresolved, and 1 sound link
+END
+
+# The first line comes from the sandbox.
+check 2 gone <<'END'
+src/deployment: it can't use gone, which didn't exist when the program started
+linktrace: can't list gone: No such file or directory
+END
+echo "linktrace: can't list secret: Not a directory" | check 2 secret
+echo "linktrace: too few arguments for FOLDER: expected 1 (see --help)" | check 2
+
+# A run whose report was lost doesn't pass.
+mkdir empty
+code=0
+"$PROGRAM" empty > /dev/full 2> /dev/null || code=$?
+test "$code" = 2
