@@ -8,10 +8,23 @@
 #include <unistd.h>
 #include "stet.h"
 
+// A granted path arrives as text, in which a byte b that isn't UTF-8 is the character U+10FE00 + b.
+// Writes the real bytes, which are never more than the text's, and returns their end.
+static char *put_real_name(char *end, Text name) {
+  const uint8_t *text = (const uint8_t *)name.data;
+  for (size_t at = 0; at < name.size;) {
+    bool is_escape = name.size - at >= 4 && text[at] == 0xf4 && text[at + 1] == 0x8f &&
+                     (text[at + 2] == 0xba || text[at + 2] == 0xbb);
+    *end++ = is_escape ? (text[at + 2] & 0x03) << 6 | (text[at + 3] & 0x3f) : text[at];
+    at += is_escape ? 4 : 1;
+  }
+  return end;
+}
+
 // Returns root/path as a C string, or NULL if a zero byte would make it name something else.
 static const char *full_path(Text root, Bytes path) {
   char *joined = stet_allocate(root.size + 1 + path.size + 1);
-  char *end = mempcpy(joined, root.data, root.size);
+  char *end = put_real_name(joined, root);
   *end++ = '/';
   if (path.size > 0) end = mempcpy(end, path.data, path.size);
   return strlen(joined) == (size_t)(end - joined) ? joined : NULL;

@@ -75,6 +75,13 @@ unresolved: cut
 FAILED: 0 outside, 0 looping, 0 dangling, 1 unresolved, and 1 sound link
 END
 
+# The folder's own name needn't be UTF-8, and may hold the character that stands for such a byte.
+for folder in "$(printf 'caf\351\200')" "$(printf 'caf\364\217\273\251')"; do
+  mkdir "$folder"
+  ln -s . "$folder/here"
+  echo 'passed: 1 sound link' | check 0 "$folder"
+done
+
 # The first line comes from the sandbox.
 check 2 gone <<'END'
 src/deployment: it can't use gone, which didn't exist when the program started
