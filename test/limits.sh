@@ -1,0 +1,54 @@
+#!/bin/sh
+# Runs the built program on real folders that are unreadable, too deep, or as costly as can be.
+set -eu
+
+# Usage: check EXIT_CODE FOLDER LAST_LINE
+check() {
+  code=0
+  "$PROGRAM" "$2" > output || code=$?
+  test "$code" = "$1"
+  test "$(tail -n 1 output)" = "$3"
+}
+
+# The sandbox has none of root's privileges, so this works for any user.
+mkdir -p locked/closed locked/not_searchable
+ln -s ../.. locked/closed/hidden
+ln -s not_searchable/.. locked/through
+trap 'chmod 755 locked/closed locked/not_searchable' EXIT
+chmod 000 locked/closed
+chmod 444 locked/not_searchable
+check 1 locked 'FAILED: 0 outside, 0 looping, 0 dangling, 3 unresolved, and 0 sound links'
+test "$(grep -c "can't be read: Permission denied" output)" = 3
+
+bottom=deep/$(printf 'd/%.0s' $(seq 256))
+mkdir -p "$bottom"
+ln -s "$(printf '../%.0s' $(seq 256))" "$bottom/top"
+check 0 deep 'passed: 1 sound link'
+ln -s top/.. "$bottom/out"
+mkdir "$bottom/d"
+check 1 deep 'FAILED: 1 outside, 0 looping, 0 dangling, 1 unresolved, and 1 sound link'
+grep -q 'is more than 256 folders deep' output
+
+# This path is longer than any that Linux accepts.
+mkdir -p "long/$(printf '%0250d/' $(seq 20))"
+check 1 long 'FAILED: 0 outside, 0 looping, 0 dangling, 1 unresolved, and 0 sound links'
+grep -q 'has a path of more than 2048 bytes' output
+
+# In "wide", there are 100,000 links. In "costly", 1,000 each take 40 hops of the longest target.
+python3 - <<'END'
+import os
+
+for package in range(1000):
+    os.makedirs(f"wide/{package}")
+    for link in range(100):
+        os.symlink(f"../{(package + 1) % 1000}", f"wide/{package}/{link}")
+
+os.makedirs("costly/d")
+detour = "d/../" * 409
+for hop in range(39):
+    os.symlink(f"{detour}{hop + 1 if hop < 38 else 'd'}", f"costly/{hop}")
+for link in range(1000):
+    os.symlink(f"{detour}0", f"costly/start{link}")
+END
+check 0 wide 'passed: 100,000 sound links'
+check 0 costly 'passed: 1,039 sound links'
