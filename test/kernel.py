@@ -1,0 +1,95 @@
+#!/usr/bin/env python3
+"""Compares each link's verdict with what Linux says, on random folders.
+
+openat2 with RESOLVE_BENEATH refuses an absolute target and any step out of the starting folder,
+so the kernel is an independent judge of every verdict.
+"""
+import collections
+import ctypes
+import errno
+import os
+import random
+import re
+import subprocess
+import sys
+
+SYS_OPENAT2 = 437
+RESOLVE_BENEATH = 0x08
+NAMES = ["a", "b", "c", "d"]  # With so few, targets often exist and often meet.
+libc = ctypes.CDLL(None, use_errno=True)
+
+# ELOOP can also mean more than 40 hops, but no link in these folders takes that many.
+VERDICTS = {
+    errno.EXDEV: "outside",
+    errno.ELOOP: "looping",
+    errno.ENOENT: "dangling",
+    errno.ENOTDIR: "dangling",
+}
+
+
+def open_beneath(root, path):
+    """Returns 0 or an errno."""
+    how = (ctypes.c_uint64 * 3)(os.O_PATH, 0, RESOLVE_BENEATH)
+    size = ctypes.c_size_t(ctypes.sizeof(how))
+    opened = libc.syscall(ctypes.c_long(SYS_OPENAT2), ctypes.c_long(root), path.encode(), how, size)
+    if opened < 0:
+        return ctypes.get_errno()
+    os.close(opened)
+    return 0
+
+
+def kernel_verdict(root, path):
+    # A rename anywhere on the machine can make the kernel ask for another try.
+    while (error := open_beneath(root, path)) == errno.EAGAIN:
+        pass
+    return VERDICTS[error] if error else "sound"
+
+
+def random_target(rng):
+    names = rng.choices(NAMES + ["..", "..", "."], k=rng.choice([1, 1, 2, 2, 3, 5]))
+    start = "/" if rng.random() < 0.02 else ""
+    return start + rng.choice(["/"] * 5 + ["//"]).join(names) + rng.choice([""] * 5 + ["/"])
+
+
+def fill(rng, folder, depth):
+    """Makes a random folder, and returns the paths of its links."""
+    os.mkdir(folder)
+    links = []
+    for name in NAMES:
+        path = f"{folder}/{name}"
+        kind = rng.choices(["folder", "link", "file", "nothing"], [4 if depth else 0, 6, 1, 1])[0]
+        if kind == "folder":
+            links += fill(rng, path, depth - 1)
+        elif kind == "link":
+            os.symlink(random_target(rng), path)
+            links.append(path)
+        elif kind == "file":
+            open(path, "w").close()
+    return links
+
+
+def compare(seed):
+    """Returns the kernel's verdicts on one folder, having checked that the program agrees."""
+    folder = f"release{seed}"
+    links = [os.path.relpath(path, folder) for path in fill(random.Random(seed), folder, 3)]
+    root = os.open(folder, os.O_PATH)
+    expected = {link: kernel_verdict(root, link) for link in links}
+    os.close(root)
+    bad = {link: verdict for link, verdict in expected.items() if verdict != "sound"}
+
+    run = subprocess.run([os.environ["PROGRAM"], folder], capture_output=True, text=True)
+    found = re.findall(r"^(outside|looping|dangling|unresolved): (.*)$", run.stdout, re.MULTILINE)
+    reported = {link: verdict for verdict, link in found}
+    assert reported == bad, f"seed {seed}: the kernel says {bad}, and the report is\n{run.stdout}"
+    assert run.returncode == (1 if bad else 0), f"seed {seed}: exit code {run.returncode}"
+    return expected.values()
+
+
+if open_beneath(os.open(".", os.O_PATH), ".") in (errno.ENOSYS, errno.EPERM):
+    with open(os.environ["SKIP_FILE"], "w") as skip:
+        skip.write("this machine has no openat2")
+    sys.exit(0)
+
+seen = collections.Counter(verdict for seed in range(500) for verdict in compare(seed))
+print(dict(seen))
+assert all(seen[verdict] >= 500 for verdict in ["sound", *VERDICTS.values()]), seen
