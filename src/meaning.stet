@@ -1,0 +1,81 @@
+// What a link means, by the rules of POSIX path resolution. The claims about tracing refer to this.
+//
+// It's never run, and shares no code with the tracer. It has no hop limit and knows nothing of
+// loops: it just expands links, `depth` levels deep. A link loops if no depth is enough.
+
+import ./tree { Tree }
+
+pub spec type End = at(Int) | outside | nowhere | unknown | unfinished
+
+// `hops` counts the links that were expanded on the way.
+pub spec data Outcome { end: End, hops: Int = 0 }
+
+pub spec fn meaning(tree: Tree, id: Int, depth: Int) -> Outcome {
+  decreases (max(depth, 0), 0)
+  claim result.hops >= 0
+
+  entry = tree.entries.get(id) else return Outcome { end: :unknown }
+  match entry.kind {
+    :folder | :file => Outcome { end: :at(id) }
+    :unknown(_) => Outcome { end: :unknown }
+    :link(target) => {
+      if depth <= 0 { return Outcome { end: :unfinished } }
+      if target.size == 0 { return Outcome { end: :nowhere, hops: 1 } }
+      if target[0] == '/' { return Outcome { end: :outside, hops: 1 } }
+      inner = path_meaning(tree, entry.parent, target.parts('/'), depth - 1)
+      Outcome { end: inner.end, hops: 1 + inner.hops }
+    }
+  }
+}
+
+pub spec fn path_meaning(tree: Tree, start: Int, names: [[u8]], depth: Int) -> Outcome {
+  decreases (max(depth, 0), names.size + 1)
+  claim result.hops >= 0
+
+  if names.size == 0 { return Outcome { end: :at(start) } }
+  named = name_meaning(tree, start, names[0])
+  :at(id) = named else return Outcome { end: named }
+  first = meaning(tree, id, depth)
+  :at(next) = first.end else return first
+  rest = path_meaning(tree, next, names[1..], depth)
+  Outcome { end: rest.end, hops: first.hops + rest.hops }
+}
+
+pub spec fn name_meaning(tree: Tree, folder: Int, name: [u8]) -> End {
+  entry = tree.entries.get(folder) else return :unknown
+  if entry.kind is not :folder { return :nowhere }
+  if name == "" or name == "." { return :at(folder) }
+  if name == ".." {
+    return if folder == 0 { :outside } else { :at(entry.parent) }
+  }
+
+  if entry.children.get(name) is some(child) { :at(child) } else { :nowhere }
+}
+
+pub spec fn finishes(tree: Tree, id: Int, depth: Int) -> Bool {
+  meaning(tree, id, depth).end is not :unfinished
+}
+
+// Once a depth is enough, going deeper changes nothing.
+pub proof fn deeper_is_the_same(tree: Tree, id: Int, depth: Int) {
+  decreases (max(depth, 0), 0)
+  claim if finishes(tree, id, depth) { meaning(tree, id, depth + 1) == meaning(tree, id, depth) }
+
+  if depth > 0 and tree.entries.get(id) is some(entry) and entry.kind is :link(target) {
+    deeper_path_is_the_same(tree, entry.parent, target.parts('/'), depth - 1)
+  }
+}
+
+pub proof fn deeper_path_is_the_same(tree: Tree, start: Int, names: [[u8]], depth: Int) {
+  decreases (max(depth, 0), names.size + 1)
+  claim if path_meaning(tree, start, names, depth).end is not :unfinished {
+    path_meaning(tree, start, names, depth + 1) == path_meaning(tree, start, names, depth)
+  }
+
+  if names.size > 0 and name_meaning(tree, start, names[0]) is :at(id) {
+    deeper_is_the_same(tree, id, depth)
+    if meaning(tree, id, depth).end is :at(next) {
+      deeper_path_is_the_same(tree, next, names[1..], depth)
+    }
+  }
+}
