@@ -1,6 +1,9 @@
 // Follows a link through a Tree one component at a time, as the kernel would, but stops at the
 // root.
 
+part proofs/tracing
+
+import ./meaning { End, Outcome, deeper_is_the_same, finishes, meaning, name_meaning, path_meaning }
 import ./tree { Gap, Id, Target, Tree, root }
 
 // Linux gives up after this many links too, so a longer chain wouldn't work once it's shipped.
@@ -30,8 +33,49 @@ pub type Ending = arrives(Id) | stops(Problem)
 // `hops` has each link that was followed, in order.
 pub data Trace { hops: List<Id>, ending: Ending }
 
+// Whether the tracer's ending says the same as the path's meaning.
+pub spec fn matches(ending: Ending, end: End) -> Bool {
+  match ending {
+    :arrives(id) => end == :at(id)
+    :stops(problem) => match verdict(problem) {
+      :outside => end is :outside
+      :looping => end is :unfinished
+      :dangling => end is :nowhere
+      :unresolved => end is :unknown
+    }
+  }
+}
+
 // Works out where an entry leads. A file or a folder leads to itself.
 pub fn trace_entry(tree: Tree, id: Id) -> Trace {
+  // Every verdict is right, unless the tracer says that it gave up.
+  claim result.ending is :stops(:too_many_hops)
+    or matches(result.ending, meaning(tree, id, max_hops).end)
+
+  // It only gives up on a path that can't be finished in 40 hops.
+  claim if result.ending is :stops(:too_many_hops) {
+    every depth: Int {
+      not finishes(tree, id, depth) or meaning(tree, id, depth).hops > 40
+    }
+  }
+
+  // A path that has an end, however far away, is never called a loop.
+  claim if result.ending is :stops(problem) and verdict(problem) is :looping {
+    every depth: Int { not finishes(tree, id, depth) }
+  }
+
+  // A link that gets out, in however many hops, never passes.
+  claim every depth: Int {
+    if meaning(tree, id, depth).end is :outside { result.ending is :stops(_) }
+  }
+
+  // A link that resolves in 40 hops always passes.
+  claim every depth: Int {
+    if meaning(tree, id, depth).end is :at(_) and meaning(tree, id, depth).hops <= 40 {
+      result.ending is :arrives(_)
+    }
+  }
+
   var hops = List<Id>()
   end = resolve(tree, id, [], edit hops) catch problem {
     return Trace { hops, ending: :stops(problem) }
@@ -43,16 +87,49 @@ pub fn trace_entry(tree: Tree, id: Id) -> Trace {
 // Returns the file or folder that an entry leads to. `pending` has the links that are waiting for
 // that answer. Only meeting one of those is a loop: a link that has resolved may be used again.
 fn resolve(tree: Tree, id: Id, pending: [Id], edit hops: List<Id>) -> Id {
+  proved require hops.size <= max_hops
+  proved require every waiting in pending {
+    every depth: Int {
+      if finishes(tree, waiting, depth) { finishes(tree, id, depth - 1) }
+    }
+  }
+
+  claim old hops.size <= hops.size <= max_hops
+  claim if succeeds {
+    every depth: Int {
+      explains_arrival(meaning(tree, id, depth), depth, result, hops.size - old hops.size)
+    }
+  }
+
+  claim if fails problem {
+    every depth: Int {
+      explains_problem(meaning(tree, id, depth), depth, problem, old hops.size, hops.size)
+    }
+  }
+
   entry = tree.entries[id]
   match entry.kind {
     :folder | :file => id
     :unknown(gap) => fail Problem.unknown(id, gap)
     :link(target) => {
-      if pending.has(id) { fail Problem.comes_back_to(id) }
+      if pending.has(id) {
+        prove every depth: Int { not finishes(tree, id, depth) } by {
+          never_finishes(tree, id, depth)
+        }
+
+        fail Problem.comes_back_to(id)
+      }
+
       if hops.size >= max_hops { fail Problem.too_many_hops }
       hops.push(id)
       if target.is_empty() { fail Problem.empty_target }
       if target[0] == '/' { fail Problem.absolute_target }
+      prove every depth: Int {
+        if finishes(tree, id, depth - 1) { finishes(tree, id, depth) }
+      } by {
+        deeper_is_the_same(tree, id, depth - 1)
+      }
+
       walk(tree, id, target, pending + [id], edit hops)
     }
   }
@@ -61,8 +138,51 @@ fn resolve(tree: Tree, id: Id, pending: [Id], edit hops: List<Id>) -> Id {
 // Resolves each component before it reads the next, so ".." goes to the parent of where a linked
 // directory really is, and doesn't just cancel the name before it.
 fn walk(tree: Tree, link: Id, target: Target, pending: [Id], edit hops: List<Id>) -> Id {
+  proved require hops.size <= max_hops
+  proved require every waiting in pending {
+    every depth: Int {
+      if finishes(tree, waiting, depth) {
+        target_meaning(tree, link, target, depth - 1).end is not :unfinished
+      }
+    }
+  }
+
+  claim old hops.size <= hops.size <= max_hops
+  claim if succeeds {
+    every depth: Int {
+      explains_arrival(
+        target_meaning(tree, link, target, depth),
+        depth,
+        result,
+        hops.size - old hops.size,
+      )
+    }
+  }
+
+  claim if fails problem {
+    every depth: Int {
+      explains_problem(
+        target_meaning(tree, link, target, depth),
+        depth,
+        problem,
+        old hops.size,
+        hops.size,
+      )
+    }
+  }
+
   var here = tree.entries[link].parent
   for name in target.split('/') {
+    invariant old hops.size <= hops.size <= max_hops
+    invariant every depth: Int {
+      continues(
+        target_meaning(tree, link, target, depth),
+        depth,
+        hops.size - old hops.size,
+        path_meaning(tree, here, _rest.remaining(), depth),
+      )
+    }
+
     here = resolve(tree, step(tree, link, here, name), pending, edit hops)
   }
 
@@ -72,6 +192,12 @@ fn walk(tree: Tree, link: Id, target: Target, pending: [Id], edit hops: List<Id>
 // Returns the entry that one component of a link's target names, which may be another link. A
 // doubled or final slash gives an empty name.
 fn step(tree: Tree, link: Id, here: Id, name: [u8]) -> Id {
+  claim if succeeds { name_meaning(tree, here, name) == :at(result) }
+  claim if fails problem {
+    problem is not :too_many_hops | :comes_back_to(_)
+      and matches(:stops(problem), name_meaning(tree, here, name))
+  }
+
   entry = tree.entries[here]
   if entry.kind is not :folder { fail Problem.not_a_folder(here) }
   if name.is_empty() or name == "." { return here }
