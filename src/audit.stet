@@ -1,6 +1,7 @@
 // Traces everything in a Tree, and keeps what should stop a release.
 
-import ./tracing { Problem, trace_entry }
+import ./meaning { meaning }
+import ./tracing { Problem, Trace, max_hops, trace_entry }
 import ./tree { Id, Tree }
 
 // A bad link, or an entry that couldn't be read and so may be one or hold one.
@@ -8,7 +9,24 @@ pub data Finding { id: Id, hops: List<Id>, problem: Problem }
 
 pub data Audit { findings: List<Finding>, sound_links: Size }
 
+// Whether every entry is known, and leads to a file or a folder without ever leaving the root.
+pub spec fn is_self_contained(tree: Tree) -> Bool {
+  every id in 0..tree.entries.size { meaning(tree, id, max_hops).end is :at(_) }
+}
+
 pub fn Audit.of(tree: Tree) -> Audit {
+  claim if result.passes() { is_self_contained(tree) }
+
+  // The findings are exactly the traces that stop short.
+  claim every id in 0..tree.entries.size {
+    trace_entry(tree, id).ending is :arrives(_)
+      or any finding in result.findings { finding.id == id }
+  }
+
+  claim every finding in result.findings {
+    trace_entry(tree, finding.id) == Trace { hops: finding.hops, ending: :stops(finding.problem) }
+  }
+
   var findings = List<Finding>(), sound_links: Size = 0
   for id, entry in tree.entries {
     trace = trace_entry(tree, id)

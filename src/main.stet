@@ -2,7 +2,7 @@ import cli
 import grants
 import io
 import system
-import ./audit { Audit }
+import ./audit { Audit, is_self_contained }
 import ./report
 import ./survey { survey }
 
@@ -13,6 +13,11 @@ data Options { folder: cli.File }
 Options is cli.Cli { folder as "FOLDER" }
 
 fn main() -> u8 {
+  // Only --help exits with 0 and no survey.
+  claim if survey called and result == 0 {
+    any survey returned found { is_self_contained(found) }
+  }
+
   options = cli.read<Options>("linktrace") catch e { return cli.report(e) }
   tree = survey(grants.readable(options.folder.path())) catch e {
     why = system.unquoted_line(e.message)

@@ -49,6 +49,14 @@ fn list_folder(folder: grants.Readable, path: [u8], depth: Int) -> List<Listed> 
 }
 
 fn read_link(folder: grants.Readable, path: [u8]) -> Kind {
+  // A target is only believed if readlink left room in the buffer. Otherwise it's unknown.
+  claim result is :link(_) | :unknown(_)
+  claim if result is :link(target) {
+    any Deployment.read_link(_, asked, size) returned filled {
+      asked == path and filled == target and filled.size < size
+    }
+  }
+
   if path.size > max_path_bytes { return :unknown(:path_too_long) }
   answer = Deployment.read_link(folder, path, buffer_size) catch e {
     return :unknown(:unreadable(e.message))

@@ -21,8 +21,15 @@ pub type Kind = folder | file | link(Target) | unknown(Gap)
 
 pub data Entry { name: List<u8>, parent: Id, kind: Kind, children: Map<List<u8>, Id> = Map() }
 
-// The root is its own parent, and every other entry comes after its parent.
+// The root is its own parent.
 pub type Tree { pub readonly entries: List<Entry> }
+  // Going into an entry and then up by ".." leads back to the same folder.
+  claim every id, entry in @entries {
+    every _, child in entry.children {
+      root < child < @entries.size and @entries[child].parent == id
+    }
+  }
+  claim @entries.size > 0
 
 pub fn Tree.new() -> Tree {
   Tree { entries: [Entry { name: [], parent: root, kind: :folder }] }
