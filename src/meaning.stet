@@ -73,6 +73,7 @@ pub proof fn deeper_path_is_the_same(tree: Tree, start: Int, names: [[u8]], dept
   }
 
   if names.size > 0 and name_meaning(tree, start, names[0]) is :at(id) {
+    // The first name leads to the same place at both depths, so the rest starts from there.
     deeper_is_the_same(tree, id, depth)
     if meaning(tree, id, depth).end is :at(next) {
       deeper_path_is_the_same(tree, next, names[1..], depth)

@@ -88,6 +88,8 @@ pub fn trace_entry(tree: Tree, id: Id) -> Trace {
 // that answer. Only meeting one of those is a loop: a link that has resolved may be used again.
 fn resolve(tree: Tree, id: Id, pending: [Id], edit hops: List<Id>) -> Id {
   proved require hops.size <= max_hops
+
+  // Each pending link needs this entry, one level further in. So one that needs itself never ends.
   proved require every waiting in pending {
     every depth: Int {
       if finishes(tree, waiting, depth) { finishes(tree, id, depth - 1) }
@@ -173,7 +175,6 @@ fn walk(tree: Tree, link: Id, target: Target, pending: [Id], edit hops: List<Id>
 
   var here = tree.entries[link].parent
   for name in target.split('/') {
-    invariant old hops.size <= hops.size <= max_hops
     invariant every depth: Int {
       continues(
         target_meaning(tree, link, target, depth),
