@@ -9,9 +9,23 @@
 ## Rules that must always hold
 1. A link that leaves the folder never passes, even if it gets out by way of a linked directory and
    a step up to the parent.
-2. A link that loops or dangles never passes, and a link that resolves within the limits always does.
+2. A link that loops or dangles never passes, and a link that resolves within the limits always
+   does.
 3. A path that resolves is never called a loop, even if it goes through the same link twice.
 4. Whatever couldn't be finished (too long, too deep, unreadable, or a target that filled the
    buffer) is reported as unresolved.
 5. The run exits with 0 only if nothing is bad or unresolved.
 6. Nothing outside the folder is looked at, and nothing is changed.
+
+## Other rules
+- Findings go to standard output, a folder at a time, with names in byte order.
+- The 40 hops count every link that's followed, repeats included. So a loop or a way out that's
+  further off than that is unresolved.
+- Only a link's first problem is reported: `gone/../..` dangles. A link that leads to a bad link
+  gets the same verdict, unless it runs out of hops.
+- A folder that can't be listed or entered, or is past a limit, is itself reported as unresolved,
+  since it could hide a link. So is a link that reaches it.
+- Names are compared byte for byte, even on a disk that ignores case.
+- A path is quoted if it's empty or has a space, a quote, a backslash, a control character or a byte
+  that isn't UTF-8. The last two are written as `\xNN`.
+- FOLDER may itself be a link. The boundary is the folder that it leads to.
