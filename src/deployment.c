@@ -1,5 +1,4 @@
 // The C side of deployment.stet. It reports what the C library says, and leaves the rest to Stet.
-#define _GNU_SOURCE
 #include <dirent.h>
 #include <errno.h>
 #include <fcntl.h>
