@@ -1,4 +1,5 @@
 import glue
+import ./deployment { FileType }
 import ./fake_deployment { deployment_of, tree_of }
 
 fn last_kind(lines: [Text]) -> Kind {
@@ -46,4 +47,52 @@ test "what can't be read is unknown, and the survey goes on" {
 
 test "a survey fails if the folder itself can't be read" {
   expect tree_of(["!/"]) fails glue.LibraryError { message: "Permission denied" }
+}
+
+table SampleName | text: Str {
+  plain          | "lib"
+  hidden         | ".bin"
+  dots           | "..."
+  skipped        | "node_modules"
+}
+
+// Makes one entry, in one of the folders that were made before it.
+data Creation { folder: u8, name: SampleName, file_type: FileType, is_denied: Bool }
+
+test "the tree has just what can be reached on the disk" (creations: List<Creation>) {
+  var folders: List<Text> = [""], closed = List<Text>(), lines = List<Text>()
+  var made = Set<Text>(), expected = List<(Text, Kind)>()
+  for creation in creations {
+    path = "{folders[creation.folder % folders.size]}{creation.name.text}"
+    if made.has(path) { continue }
+    made.add(path)
+    target = "../{made.size}"
+    (line, kind) = match creation.file_type {
+      :folder => ("{path}/", Kind.folder)
+      :link => ("{path} -> {target}", Kind.link(copy target.bytes))
+      :other => (path, Kind.file)
+    }
+
+    is_denied = creation.is_denied and kind is not :file
+    lines.push(if is_denied { "!{line}" } else { line })
+    if not closed.any(folder => path.starts_with(folder)) {
+      expected.push(
+        (path, if is_denied { :unknown(:unreadable("Permission denied")) } else { kind })
+      )
+    }
+
+    if kind is :folder { folders.push(line) }
+    if kind is :folder and is_denied { closed.push(line) }
+  }
+
+  tree = tree_of(lines)
+  expect tree.entries.size == 1 + expected.size
+  for (path, kind) in expected {
+    var id = root
+    for name in path.split('/') {
+      id = tree.entries[id].children.get(name) else panic("{path} isn't in the tree")
+    }
+
+    expect tree.entries[id].kind == kind and tree.path(id) == path.bytes
+  }
 }

@@ -67,6 +67,22 @@ dangling: "two\x0alines"
 FAILED: 2 outside, 2 looping, 2 dangling, 0 unresolved, and 4 sound links
 END
 
+# Hidden links and hidden folders are shipped too.
+mkdir -p hidden/node_modules/.bin
+ln -s ../../../tool hidden/node_modules/.bin/tool
+ln -s ../env hidden/.env
+check 1 hidden <<'END'
+outside: .env
+  1. .env -> ../env
+  a ".." in the target of .env steps out of the deployment folder
+
+outside: node_modules/.bin/tool
+  1. node_modules/.bin/tool -> ../../../tool
+  a ".." in the target of node_modules/.bin/tool steps out of the deployment folder
+
+FAILED: 2 outside, 0 looping, 0 dangling, 0 unresolved, and 0 sound links
+END
+
 # The part of "cut" that fits in readlink's buffer is a sound path, and the whole of it leaves.
 mkdir long
 longest=$(printf './%.0s' $(seq 1024))
