@@ -7,7 +7,10 @@
 import glue
 import grants
 
-pub type Name = List<u8> where not it.is_empty() and not it.has('/') and not it.has(0)
+// A path that's made of these can only lead down, whatever the C code answers.
+pub type Name = List<u8>
+  where not it.is_empty() and it != "." and it != ".." and not it.has('/') and not it.has(0)
+
 pub type FileType = folder | link | other
 pub data Listed { name: Name, file_type: FileType }
 

@@ -30,3 +30,8 @@ test "readlink's errors are passed on" {
     message: "No such file or directory",
   }
 }
+
+test "a name can't lead out of its folder" {
+  expect Name.of(copy each("", ".", "..", "../a", "a/b", "a\0").bytes) is none
+  expect Name.of(copy each("...", "..a", ".a", "a").bytes) is not none
+}
