@@ -4,7 +4,7 @@ import io
 import system
 import ./audit { Audit, is_self_contained }
 import ./report
-import ./survey { survey }
+import ./survey { is_faithful, survey }
 
 // Shows which symbolic links in a deployment folder loop, dangle or lead outside it. Exits with 0
 // if all are sound, 1 if any is bad or unresolved, and 2 if the check couldn't be made.
@@ -14,8 +14,9 @@ Options is cli.Cli { folder as "FOLDER" }
 
 fn main() -> u8 {
   // Only --help exits with 0 and no survey.
-  claim if survey called and result == 0 {
-    any survey returned found { is_self_contained(found) }
+  claim if result == 0 {
+    cli.report returned 0
+      or any survey returned found { is_faithful(found) and is_self_contained(found) }
   }
 
   options = cli.read<Options>("linktrace") catch e { return cli.report(e) }
