@@ -3,8 +3,10 @@ import grants
 import io
 import system
 import ./audit { Audit, is_self_contained }
+import ./deployment { Deployment }
+import ./evidence { is_faithful }
 import ./report
-import ./survey { is_faithful, survey }
+import ./survey { survey }
 
 // Shows which symbolic links in a deployment folder loop, dangle or lead outside it. Exits with 0
 // if all are sound, 1 if any is bad or unresolved, and 2 if the check couldn't be made.
@@ -18,6 +20,9 @@ fn main() -> u8 {
     cli.report returned 0
       or any survey returned found { is_faithful(found) and is_self_contained(found) }
   }
+
+  claim never uses Deployment except [survey]
+  claim never uses files except [Deployment]
 
   options = cli.read<Options>("linktrace") catch e { return cli.report(e) }
   tree = survey(grants.readable(options.folder.path())) catch e {

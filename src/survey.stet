@@ -3,51 +3,24 @@
 part proofs/survey
 
 import grants
-import ./deployment { Deployment, FileType, Listed }
-import ./tree { Entry, Gap, Id, Kind, Tree, child_path, max_folder_depth, max_path_bytes, root }
+import ./deployment { Deployment, Listed }
+import ./evidence { depth_of, has_contents, is_faithful, lists, was_listed, was_read }
+import ./tree { Gap, Id, Kind, Tree, child_path, max_folder_depth, max_path_bytes, root }
 
 // The extra byte tells the longest allowed target from one that was cut short.
 const buffer_size = max_path_bytes + 1
 
-// Whether the tree is what the C code has said is on the disk, with nothing left out or made up.
-// The root is a folder, so this reaches everything that isn't below an unknown entry.
-pub spec fn is_faithful(tree: Tree) -> Bool {
-  every entry in tree.entries { was_read(tree, entry) }
-}
-
-spec fn was_read(tree: Tree, entry: Entry) -> Bool {
-  match entry.kind {
-    :folder => any Deployment.list(_, asked) returned listing {
-      asked == entry.path and has_contents(tree, entry, listing)
-    }
-    :link(target) => any Deployment.read_link(_, asked, size) returned filled {
-      asked == entry.path and filled == target and filled.size < size
-    }
-    :file | :unknown(_) => true
-  }
-}
-
-// Whether a folder has every name in the listing and no other, each as the type that was listed.
-spec fn has_contents(tree: Tree, folder: Entry, listing: [Listed]) -> Bool {
-  (every listed in listing { folder.children.has(listed.name) })
-    and every name, child in folder.children {
-      child < tree.entries.size and any listed in listing {
-        listed.name == name and stands_for(tree.entries[child].kind, listed.file_type)
-      }
-    }
-}
-
-spec fn stands_for(kind: Kind, file_type: FileType) -> Bool {
-  match file_type {
-    :folder => kind is :folder | :unknown(_)
-    :link => kind is :link(_) | :unknown(_)
-    :other => kind is :file
-  }
-}
-
 // Fails if the folder itself can't be listed. Trouble below it becomes an unknown entry.
 pub fn survey(folder: grants.Readable) -> Tree {
   claim if succeeds { is_faithful(result) }
+
+  // It keeps to the limits.
+  claim before Deployment.list(_, path) { path.size <= 2048 and depth_of(path) <= 256 }
+  claim before Deployment.read_link(_, path, _) { path.size <= 2048 }
+
+  // It only goes down through real folders, and never through a link.
+  claim before Deployment.list(_, path) { path.size == 0 or was_listed(path, :folder) }
+  claim before Deployment.read_link(_, path, _) { was_listed(path, :link) }
 
   var tree = Tree.new()
   add_contents(folder, edit tree, root, Deployment.list(folder, ""), depth: 1)
@@ -63,9 +36,17 @@ fn add_contents(
   depth: Int,
 ) {
   proved require parent < tree.entries.size and tree.entries[parent].children.is_empty()
+  proved require depth == depth_of(tree.entries[parent].path) + 1
   claim only_fills(old tree, tree, parent)
   claim has_contents(tree, tree.entries[parent], old listing)
   claim every id in (old tree).entries.size..tree.entries.size { was_read(tree, tree.entries[id]) }
+  claim before Deployment.list(_, path) {
+    lists((old tree).entries[parent].path, old listing, path, :folder) or was_listed(path, :folder)
+  }
+
+  claim before Deployment.read_link(_, path, _) {
+    lists((old tree).entries[parent].path, old listing, path, :link) or was_listed(path, :link)
+  }
 
   parent_path = tree.path(parent)
   listing.sort_by(listed => listed.name[..])
