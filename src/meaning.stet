@@ -7,12 +7,11 @@ import ./tree { Tree }
 
 pub spec type End = at(Int) | outside | nowhere | unknown | unfinished
 
-// `hops` counts the links that were expanded on the way.
-pub spec data Outcome { end: End, hops: Int = 0 }
+// `hops` has the links that were expanded on the way, in order.
+pub spec data Outcome { end: End, hops: List<Int> = [] }
 
 pub spec fn meaning(tree: Tree, id: Int, depth: Int) -> Outcome {
   decreases (max(depth, 0), 0)
-  claim result.hops >= 0
 
   entry = tree.entries.get(id) else return Outcome { end: :unknown }
   match entry.kind {
@@ -20,17 +19,16 @@ pub spec fn meaning(tree: Tree, id: Int, depth: Int) -> Outcome {
     :unknown(_) => Outcome { end: :unknown }
     :link(target) => {
       if depth <= 0 { return Outcome { end: :unfinished } }
-      if target.size == 0 { return Outcome { end: :nowhere, hops: 1 } }
-      if target[0] == '/' { return Outcome { end: :outside, hops: 1 } }
+      if target.size == 0 { return Outcome { end: :nowhere, hops: [id] } }
+      if target[0] == '/' { return Outcome { end: :outside, hops: [id] } }
       inner = path_meaning(tree, entry.parent, target.parts('/'), depth - 1)
-      Outcome { end: inner.end, hops: 1 + inner.hops }
+      Outcome { end: inner.end, hops: [id] + inner.hops }
     }
   }
 }
 
 pub spec fn path_meaning(tree: Tree, start: Int, names: [[u8]], depth: Int) -> Outcome {
   decreases (max(depth, 0), names.size + 1)
-  claim result.hops >= 0
 
   if names.size == 0 { return Outcome { end: :at(start) } }
   named = name_meaning(tree, start, names[0])

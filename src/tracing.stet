@@ -46,6 +46,16 @@ pub spec fn matches(ending: Ending, end: End) -> Bool {
   }
 }
 
+// Whether a trace's hops are the links that the path really goes through, in order. It has all of
+// them, unless it stopped at the limit, or just before a link that it had already been through.
+pub spec fn are_real_hops(hops: [Int], ending: Ending, real: [Int]) -> Bool {
+  match ending {
+    :stops(:too_many_hops) => hops.size == 40 and hops.is_prefix_of(real)
+    :stops(:comes_back_to(link)) => hops.has(link) and (hops + [link]).is_prefix_of(real)
+    else => hops == real
+  }
+}
+
 // Works out where an entry leads. A file or a folder leads to itself.
 pub fn trace_entry(tree: Tree, id: Id) -> Trace {
   // Every verdict is right, unless the tracer says that it gave up.
@@ -55,7 +65,7 @@ pub fn trace_entry(tree: Tree, id: Id) -> Trace {
   // It only gives up on a path that can't be finished in 40 hops.
   claim if result.ending is :stops(:too_many_hops) {
     every depth: Int {
-      not finishes(tree, id, depth) or meaning(tree, id, depth).hops > 40
+      not finishes(tree, id, depth) or meaning(tree, id, depth).hops.size > 40
     }
   }
 
@@ -71,8 +81,15 @@ pub fn trace_entry(tree: Tree, id: Id) -> Trace {
 
   // A link that resolves in 40 hops always passes.
   claim every depth: Int {
-    if meaning(tree, id, depth).end is :at(_) and meaning(tree, id, depth).hops <= 40 {
+    if meaning(tree, id, depth).end is :at(_) and meaning(tree, id, depth).hops.size <= 40 {
       result.ending is :arrives(_)
+    }
+  }
+
+  // The hops are the links that were really followed. A shallower depth might not reach them all.
+  claim every depth: Int {
+    if depth > max_hops {
+      are_real_hops(result.hops, result.ending, meaning(tree, id, depth).hops)
     }
   }
 
@@ -88,6 +105,7 @@ pub fn trace_entry(tree: Tree, id: Id) -> Trace {
 // that answer. Only meeting one of those is a loop: a link that has resolved may be used again.
 fn resolve(tree: Tree, id: Id, pending: [Id], edit hops: List<Id>) -> Id {
   proved require hops.size <= max_hops
+  proved require every waiting in pending { hops.has(waiting) }
 
   // Each pending link needs this entry, one level further in. So one that needs itself never ends.
   proved require every waiting in pending {
@@ -96,16 +114,23 @@ fn resolve(tree: Tree, id: Id, pending: [Id], edit hops: List<Id>) -> Id {
     }
   }
 
-  claim old hops.size <= hops.size <= max_hops
+  claim (old hops).is_prefix_of(hops) and hops.size <= max_hops
+  claim if fails problem { fits_hops(problem, hops) }
   claim if succeeds {
     every depth: Int {
-      explains_arrival(meaning(tree, id, depth), depth, result, hops.size - old hops.size)
+      explains_arrival(meaning(tree, id, depth), depth, result, hops[old hops.size..])
     }
   }
 
   claim if fails problem {
     every depth: Int {
-      explains_problem(meaning(tree, id, depth), depth, problem, old hops.size, hops.size)
+      explains_problem(
+        meaning(tree, id, depth),
+        depth,
+        problem,
+        old hops.size,
+        hops[old hops.size..],
+      )
     }
   }
 
@@ -141,6 +166,7 @@ fn resolve(tree: Tree, id: Id, pending: [Id], edit hops: List<Id>) -> Id {
 // directory really is, and doesn't just cancel the name before it.
 fn walk(tree: Tree, link: Id, target: Target, pending: [Id], edit hops: List<Id>) -> Id {
   proved require hops.size <= max_hops
+  proved require every waiting in pending { hops.has(waiting) }
   proved require every waiting in pending {
     every depth: Int {
       if finishes(tree, waiting, depth) {
@@ -149,14 +175,15 @@ fn walk(tree: Tree, link: Id, target: Target, pending: [Id], edit hops: List<Id>
     }
   }
 
-  claim old hops.size <= hops.size <= max_hops
+  claim (old hops).is_prefix_of(hops) and hops.size <= max_hops
+  claim if fails problem { fits_hops(problem, hops) }
   claim if succeeds {
     every depth: Int {
       explains_arrival(
         target_meaning(tree, link, target, depth),
         depth,
         result,
-        hops.size - old hops.size,
+        hops[old hops.size..],
       )
     }
   }
@@ -168,18 +195,19 @@ fn walk(tree: Tree, link: Id, target: Target, pending: [Id], edit hops: List<Id>
         depth,
         problem,
         old hops.size,
-        hops.size,
+        hops[old hops.size..],
       )
     }
   }
 
   var here = tree.entries[link].parent
   for name in target.split('/') {
+    invariant (old hops).is_prefix_of(hops)
     invariant every depth: Int {
       continues(
         target_meaning(tree, link, target, depth),
         depth,
-        hops.size - old hops.size,
+        hops[old hops.size..],
         path_meaning(tree, here, _rest.remaining(), depth),
       )
     }

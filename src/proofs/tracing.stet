@@ -11,8 +11,8 @@ spec fn is_too_shallow(outcome: Outcome, depth: Int, hops: Int) -> Bool {
   outcome.end is :unfinished and depth < hops
 }
 
-spec fn explains_arrival(outcome: Outcome, depth: Int, end: Id, hops: Int) -> Bool {
-  is_too_shallow(outcome, depth, hops) or outcome == Outcome { end: :at(end), hops }
+spec fn explains_arrival(outcome: Outcome, depth: Int, end: Id, hops: [Int]) -> Bool {
+  is_too_shallow(outcome, depth, hops.size) or outcome == Outcome { end: :at(end), hops }
 }
 
 spec fn explains_problem(
@@ -20,18 +20,31 @@ spec fn explains_problem(
   depth: Int,
   problem: Problem,
   hops_before: Int,
-  hops_after: Int,
+  hops: [Int],
 ) -> Bool {
-  if problem is :too_many_hops {
-    return outcome.end is :unfinished or hops_before + outcome.hops > max_hops
+  match problem {
+    :too_many_hops => (outcome.end is :unfinished or hops_before + outcome.hops.size > max_hops)
+      and (depth < hops.size or hops.is_prefix_of(outcome.hops))
+    :comes_back_to(link) => outcome.end is :unfinished
+      and (depth <= hops.size or (hops + [link]).is_prefix_of(outcome.hops))
+    else => is_too_shallow(outcome, depth, hops.size)
+      or (matches(:stops(problem), outcome.end) and outcome.hops == hops)
   }
+}
 
-  is_too_shallow(outcome, depth, hops_after - hops_before) or matches(:stops(problem), outcome.end)
+// What a problem says about all the hops so far.
+spec fn fits_hops(problem: Problem, hops: [Int]) -> Bool {
+  match problem {
+    :too_many_hops => hops.size == max_hops
+    :comes_back_to(link) => hops.has(link)
+    else => true
+  }
 }
 
 // Whether the whole of a path means the same as the hops so far followed by the rest of it.
-spec fn continues(whole: Outcome, depth: Int, hops: Int, rest: Outcome) -> Bool {
-  is_too_shallow(whole, depth, hops) or whole == Outcome { end: rest.end, hops: hops + rest.hops }
+spec fn continues(whole: Outcome, depth: Int, hops: [Int], rest: Outcome) -> Bool {
+  is_too_shallow(whole, depth, hops.size)
+    or whole == Outcome { end: rest.end, hops: hops + rest.hops }
 }
 
 // A link that could only finish if it had already finished one level earlier never does.
