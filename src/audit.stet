@@ -9,13 +9,16 @@ pub data Finding { id: Id, hops: List<Id>, problem: Problem }
 
 pub data Audit { findings: List<Finding>, sound_links: Size }
 
-// Whether every entry is known, and leads to a file or a folder without ever leaving the root.
+// Whether every entry is known, and leads to a file or a folder in 40 hops without ever leaving the
+// root.
 pub spec fn is_self_contained(tree: Tree) -> Bool {
-  every id in 0..tree.entries.size { meaning(tree, id, max_hops).end is :at(_) }
+  every id in 0..tree.entries.size {
+    meaning(tree, id, max_hops).end is :at(_) and meaning(tree, id, max_hops).hops.size <= 40
+  }
 }
 
 pub fn Audit.of(tree: Tree) -> Audit {
-  claim if result.passes() { is_self_contained(tree) }
+  claim result.passes() == is_self_contained(tree)
 
   // The findings are exactly the traces that stop short.
   claim every id in 0..tree.entries.size {
@@ -26,6 +29,9 @@ pub fn Audit.of(tree: Tree) -> Audit {
   claim every finding in result.findings {
     trace_entry(tree, finding.id) == Trace { hops: finding.hops, ending: :stops(finding.problem) }
   }
+
+  // Nothing is reported twice.
+  claim every at in 1..result.findings.size { result.findings[at - 1].id < result.findings[at].id }
 
   var findings = List<Finding>(), sound_links: Size = 0
   for id, entry in tree.entries {

@@ -21,6 +21,14 @@ fn main() -> u8 {
       or any survey returned found { is_faithful(found) and is_self_contained(found) }
   }
 
+  // A sound folder isn't turned away.
+  claim if result != 0 {
+    cli.report called
+      or survey failed _
+      or io.with_stdout failed _
+      or result == 1 and any survey returned found { not is_self_contained(found) }
+  }
+
   claim never uses Deployment except [survey]
   claim never uses files except [Deployment]
 

@@ -28,6 +28,9 @@ pub table verdict(problem: Problem) -> Verdict {
   :too_many_hops or :unknown(_, _)                    => :unresolved
 }
 
+// Giving up says nothing about a link. `trace_entry` has the claims about the other problems.
+claim verdict(:too_many_hops) is :unresolved
+
 pub type Ending = arrives(Id) | stops(Problem)
 
 // `hops` has each link that was followed, in order.
