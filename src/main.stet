@@ -25,8 +25,15 @@ fn main() -> u8 {
   claim if result != 0 {
     cli.report called
       or survey failed _
-      or io.with_stdout failed _
+      or report.print failed _
       or result == 1 and any survey returned found { not is_self_contained(found) }
+  }
+
+  // Unless something failed, the report on that folder was printed.
+  claim if result != 2 {
+    cli.report called or any report.print(shown, audit) returned _ {
+      audit == Audit.of(shown) and any survey returned found { identical(found, shown) }
+    }
   }
 
   claim never uses Deployment except [survey]
@@ -39,10 +46,7 @@ fn main() -> u8 {
   }
 
   audit = Audit.of(tree)
-  io.with_stdout(add => {
-    for finding in audit.findings { add("{report.describe(tree, finding)}\n") }
-    add(report.summary(audit))
-  }) catch e {
+  report.print(tree, audit) catch e {
     return io.report(2, "linktrace: the report is incomplete: {e}")
   }
 

@@ -1,16 +1,34 @@
 // Words an audit for the release engineer.
 
+import io
 import ./audit { Audit, Finding }
 import ./tracing { Problem, Verdict, max_hops, verdict }
 import ./tree { Gap, Id, Tree, child_path, max_folder_depth, max_path_bytes }
 
+pub fn print(tree: Tree, audit: Audit) fails io.Error {
+  // No finding is left out.
+  claim if succeeds {
+    io.printed()
+      == audit.findings.flat_map(finding => "{describe(tree, finding)}\n".bytes)
+        + summary(audit).bytes
+  }
+
+  io.with_stdout(add => {
+    for finding in audit.findings { add("{describe(tree, finding)}\n") }
+    add(summary(audit))
+  })
+}
+
 // Returns the verdict, a line for each hop and then the reason, each ending in a newline.
 pub fn describe(tree: Tree, finding: Finding) -> Text {
-  var text = "{verdict(finding.problem)}: {shown_path(tree, finding.id)}\n"
-  for index, hop in finding.hops {
-    :link(target) = tree.entries[hop].kind else panic("only a link is a hop")
-    text.add("  {index + 1}. {shown_path(tree, hop)} -> {shown(target)}\n")
-  }
+  claim result.bytes
+    == heading(tree, finding).bytes
+      + range_list(0, finding.hops.size)
+        .flat_map(index => hop_line(tree, index + 1, finding.hops[index]).bytes)
+      + "  {reason(tree, finding.problem)}\n".bytes
+
+  var text = heading(tree, finding)
+  for index, hop in finding.hops { text.add(hop_line(tree, index + 1, hop)) }
 
   text + "  {reason(tree, finding.problem)}\n"
 }
@@ -25,6 +43,15 @@ pub fn summary(audit: Audit) -> Text {
   })
 
   "FAILED: {counts.join(", ")}, and {sound}\n"
+}
+
+fn heading(tree: Tree, finding: Finding) -> Text {
+  "{verdict(finding.problem)}: {shown_path(tree, finding.id)}\n"
+}
+
+fn hop_line(tree: Tree, number: Int, hop: Id) -> Text {
+  :link(target) = tree.entries[hop].kind else panic("only a link is a hop")
+  "  {number}. {shown_path(tree, hop)} -> {shown(target)}\n"
 }
 
 fn reason(tree: Tree, problem: Problem) -> Text {
