@@ -21,6 +21,7 @@ pub fn print(tree: Tree, audit: Audit) fails io.Error {
 
 // Returns the verdict, a line for each hop and then the reason, each ending in a newline.
 pub fn describe(tree: Tree, finding: Finding) -> Text {
+  // No hop is left out, and they're in order.
   claim result.bytes
     == heading(tree, finding).bytes
       + range_list(0, finding.hops.size)

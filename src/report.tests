@@ -19,8 +19,39 @@ test "a finding shows each hop, and which target steps out" {
     """
 }
 
+test "a finding shows a link each time that it's followed, and in that order" {
+  expect first_finding(["a -> c/b/c/gone", "b -> d", "c -> .", "d -> c"]) == """
+    dangling: a
+      1. a -> c/b/c/gone
+      2. c -> .
+      3. b -> d
+      4. d -> c
+      5. c -> .
+      6. c -> .
+      gone doesn't exist
+
+    """
+}
+
+test "a chain that's cut off shows all forty hops" {
+  links = List.filled_by(41, at => "{at} -> {at + 1}")
+  hops = List.filled_by(40, at => "  {at + 1}. {links[at]}\n").join("")
+  expect first_finding(links) == "unresolved: 0\n{hops}  this takes more than 40 hops\n"
+}
+
 test "a folder that can't be read is a finding with no hops" {
   expect first_finding(["!a/"]) == "unresolved: a\n  a can't be read: Permission denied\n"
+}
+
+test "the step out is blamed on the link whose target has it" {
+  expect first_reason(["a -> b", "b -> c/..", "c -> ."]).starts_with(`a ".." in the target of b `)
+}
+
+test "no part of a finding has a raw name in it" {
+  name = "x\npassed"
+  link = each("{name} -> ..", "{name} -> {name}", "a -> {name}", "!{name}/", "!{name} -> .")
+  expect not first_finding([link]).contains(name)
+  expect not first_finding(["a -> {name}/b", each(name, "{name}/")]).contains(name)
 }
 
 test "each problem has its reason" {

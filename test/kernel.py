@@ -2,7 +2,8 @@
 """Compares each link's verdict with what Linux says, on random folders.
 
 openat2 with RESOLVE_BENEATH refuses an absolute target and any step out of the starting folder,
-so the kernel is an independent judge of every verdict.
+so the kernel is an independent judge of every verdict. It doesn't say which links it followed, so
+the rest of the report is compared with a plain walk of the same disk.
 """
 import collections
 import ctypes
@@ -15,7 +16,8 @@ import sys
 
 SYS_OPENAT2 = 437
 RESOLVE_BENEATH = 0x08
-NAMES = ["a", "b", "c", "d"]  # With so few, targets often exist and often meet.
+NAMES = ["a", "b", ".c", "..."]  # With so few, targets often exist and often meet.
+chain_lengths = collections.Counter()
 libc = ctypes.CDLL(None, use_errno=True)
 
 # ELOOP can also mean more than 40 hops, but no link in these folders takes that many.
@@ -43,6 +45,59 @@ def kernel_verdict(root, path):
     while (error := open_beneath(root, path)) == errno.EAGAIN:
         pass
     return VERDICTS[error] if error else "sound"
+
+
+class Stop(Exception):
+    """Has a verdict and its reason."""
+
+
+def follow(folder, link, hops, waiting):
+    """Returns the names that lead to where a link ends, and adds a line to hops for each link."""
+    if link in waiting:
+        raise Stop("looping", f"this comes back to {link}, which isn't resolved yet")
+    target = os.readlink(f"{folder}/{link}")
+    hops.append(f"  {len(hops) + 1}. {link} -> {target}\n")
+    if target.startswith("/"):
+        reason = "an absolute target names a place on the machine, not in what is shipped"
+        raise Stop("outside", reason)
+
+    here = link.split("/")[:-1]
+    for name in target.split("/"):
+        if not os.path.isdir("/".join([folder, *here])):
+            raise Stop("dangling", f"{'/'.join(here)} isn't a folder")
+        if name == "..":
+            if not here:
+                reason = f'a ".." in the target of {link} steps out of the deployment folder'
+                raise Stop("outside", reason)
+            here.pop()
+        elif name not in ("", "."):
+            here.append(name)
+            path = "/".join(here)
+            if os.path.islink(f"{folder}/{path}"):
+                here = follow(folder, path, hops, [*waiting, link])
+            elif not os.path.exists(f"{folder}/{path}"):
+                raise Stop("dangling", f"{path} doesn't exist")
+    return here
+
+
+def plain_report(folder, links):
+    report, counts = "", dict.fromkeys(["outside", "looping", "dangling", "unresolved"], 0)
+    for link in sorted(links, key=lambda link: link.split("/")):
+        hops = []
+        try:
+            follow(folder, link, hops, [])
+        except Stop as stop:
+            verdict, reason = stop.args
+            report += f"{verdict}: {link}\n{''.join(hops)}  {reason}\n\n"
+            counts[verdict] += 1
+            chain_lengths[len(hops)] += 1
+
+    sound = len(links) - sum(counts.values())
+    sound_links = f"{sound} sound link{'' if sound == 1 else 's'}"
+    if not report:
+        return f"passed: {sound_links}\n"
+    totals = ", ".join(f"{count} {verdict}" for verdict, count in counts.items())
+    return f"{report}FAILED: {totals}, and {sound_links}\n"
 
 
 def random_target(rng):
@@ -82,6 +137,8 @@ def compare(seed):
     reported = {link: verdict for verdict, link in found}
     assert reported == bad, f"seed {seed}: the kernel says {bad}, and the report is\n{run.stdout}"
     assert run.returncode == (1 if bad else 0), f"seed {seed}: exit code {run.returncode}"
+    plain = plain_report(folder, links)
+    assert run.stdout == plain, f"seed {seed}: expected\n{plain}\nand the report is\n{run.stdout}"
     return expected.values()
 
 
@@ -91,5 +148,6 @@ if open_beneath(os.open(".", os.O_PATH), ".") in (errno.ENOSYS, errno.EPERM):
     sys.exit(0)
 
 seen = collections.Counter(verdict for seed in range(500) for verdict in compare(seed))
-print(dict(seen))
+print(dict(seen), dict(chain_lengths))
 assert all(seen[verdict] >= 500 for verdict in ["sound", *VERDICTS.values()]), seen
+assert sum(count for hops, count in chain_lengths.items() if hops > 2) >= 500, chain_lengths
