@@ -28,10 +28,16 @@ Here a link seems to stay in `config`, but gets out through a linked directory:
 | unresolved | It takes over 40 hops (Linux's own limit), a target or a path in the folder is over 2,048 bytes, a folder is over 256 deep, or something can't be read. |
 
 It exits with 0 if every link is sound, 1 if anything is reported, and 2 if the folder can't be
-listed, the command line is wrong or the report can't be written.
+listed, the command line is wrong or the report can't be written. If it writes to a pipe whose
+reader has gone, it ends by SIGPIPE instead (141 in a shell).
 
-The folder mustn't change during the run. The sandbox refuses a folder that is or contains your
-home folder, or is in /dev, /proc or /sys, and the run then exits with 2.
+The folder mustn't change during the run. The sandbox sets some limits too:
+
+- It refuses a FOLDER that contains your home folder, or is in /dev, /proc or /sys, and the run
+  exits with 2. The home folder itself is checked as usual.
+- The same goes for a FOLDER with a line break in its name. Name it through a link instead.
+- Root has no special rights there. So a run as root can't read another user's folder of mode 700,
+  and reports it as unresolved, or exits with 2 if it's FOLDER itself. Run it as that user.
 
 ## How it works
 Sandboxed C (`src/deployment.c`) lists folders and calls `readlink`, with leave to read only that

@@ -111,3 +111,12 @@ mkdir empty
 code=0
 "$PROGRAM" empty > /dev/full 2> /dev/null || code=$?
 test "$code" = 2
+
+# If its reader has gone, it ends by SIGPIPE as other commands do, which a shell shows as 141.
+python3 - <<'END'
+import os, signal, subprocess
+
+reader, writer = os.pipe()
+os.close(reader)
+assert subprocess.run([os.environ["PROGRAM"], "empty"], stdout=writer).returncode == -signal.SIGPIPE
+END

@@ -1,0 +1,44 @@
+#!/bin/sh
+# Checks what README.md says about which folders the sandbox lets the program read.
+set -eu
+
+# Usage: check EXIT_CODE FOLDER TEXT_IN_OUTPUT
+check() {
+  code=0
+  "$PROGRAM" "$2" > output 2>&1 || code=$?
+  cat output
+  test "$code" = "$1"
+  grep -qF "$3" output
+}
+
+mkdir -p users/home/release
+ln -s ../.. users/home/release/out
+export HOME="$PWD/users/home"
+check 1 users/home/release 'outside: out'
+check 1 users/home 'outside: release/out'
+check 2 users 'contains HOME'
+check 2 / 'contains HOME'
+
+for folder in /dev /proc/sys /sys; do
+  check 2 "$folder" 'is in /dev, /proc or /sys'
+done
+
+# A name with a line break can't be granted, but a link to that folder can.
+two_lines=$(printf 'two\nlines')
+mkdir "$two_lines"
+ln -s "$two_lines" one_line
+check 2 "$two_lines" "can't list two\\x0alines: Permission denied"
+check 0 one_line 'passed: 0 sound links'
+
+# Root gets no special rights. Only root can give a folder away, so only root runs this part.
+if [ "$(id -u)" = 0 ]; then
+  mkdir -p release/theirs
+  ln -s ../.. release/theirs/out
+  chown 12345:12345 release/theirs
+  chmod 755 release/theirs
+  check 1 release 'outside: theirs/out'
+  chmod 700 release/theirs
+  check 1 release "theirs can't be read: Permission denied"
+  grep -qx 'unresolved: theirs' output
+  check 2 release/theirs "can't list release/theirs: Permission denied"
+fi
