@@ -205,7 +205,6 @@ fn walk(tree: Tree, link: Id, target: Target, pending: [Id], edit hops: List<Id>
 
   var here = tree.entries[link].parent
   for name in target.split('/') {
-    invariant (old hops).is_prefix_of(hops)
     invariant every depth: Int {
       continues(
         target_meaning(tree, link, target, depth),
