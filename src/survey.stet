@@ -13,6 +13,9 @@ const buffer_size = max_path_bytes + 1
 // Fails if the folder itself can't be listed. Trouble below it becomes an unknown entry.
 pub fn survey(folder: grants.Readable) -> Tree {
   claim if succeeds { is_faithful(result) }
+  claim if fails {
+    any Deployment.list(_, path) failed _ { path.size == 0 }
+  }
 
   // It keeps to the limits.
   claim before Deployment.list(_, path) { path.size <= 2048 and depth_of(path) <= 256 }
