@@ -16,6 +16,9 @@
    buffer) is reported as unresolved.
 5. The run exits with 0 only if nothing is bad or unresolved.
 6. Nothing outside the folder is looked at, and nothing is changed.
+7. Every entry is looked at, hidden or not. A listing that ends in an error isn't believed, even in
+   part.
+8. A finding shows each link that was followed, in order.
 
 ## Other rules
 - Findings go to standard output, a folder at a time, with names in byte order.

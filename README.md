@@ -45,21 +45,45 @@ folder. `src/survey.stet` gathers its answers into a tree, and `src/tracing.stet
 in that tree. 100,000 links take under a second.
 
 ## What's proved
-These hold for any tree that the survey returns. They're stated against the rules of path
-resolution in `src/meaning.stet`, which has no hop limit and shares no code with the tracer.
+The proofs start from the C code's answers, whatever those are, and end at the bytes that are handed
+to standard output. They don't show that a run ends or never panics, but a panic fails the run.
 
-- A run that checks a folder exits with 0 only if every link in the tree resolves without ever
-  leaving it, and nothing in the tree is unknown.
+**The survey,** against `src/evidence.stet`:
+- Each folder in the tree has every name that was listed for it and no other, as the type that was
+  listed, or else marked as unknown. Each link has the target that `readlink` gave for its path.
+- A target is only used if `readlink` left room in its buffer.
+- An entry is only unknown if it's past a limit, or the C code failed to read it.
+- It only asks about FOLDER, and about folders and links that were listed below it, within the
+  limits. So it never goes through a link. Nothing else in the program reads the disk.
+
+**The tracer,** against the rules of path resolution in `src/meaning.stet`, which has no hop limit
+and shares no code with it:
 - Each verdict of outside or dangling is right, and a link that resolves in 40 hops always passes.
 - A path that resolves is never called a loop, however many hops it takes or links it repeats.
-- The tracer only gives up on a link that needs over 40 hops, or meets something unknown.
-- A target is only used if `readlink` left room in its buffer.
+- It only gives up on a link that needs over 40 hops, or meets something unknown.
+- A finding's hops are the links that its path really goes through, in order, repeats included. The
+  chain is complete, except that it stops at 40 hops, or where a loop comes back.
+
+**The run:**
+- Apart from `--help`, it exits with 0 only if every link in that tree resolves in 40 hops without
+  ever leaving it, and nothing in the tree is unknown.
+- Such a folder passes, unless the command line is wrong or the report can't be written.
+- The report has each finding once, with a line for each of its hops, in order.
 
 ## What's only tested
-- That the tree matches the disk: the C code, the survey, and its limits on length and depth.
-- That those rules are Linux's. `test/kernel.py` compares the verdicts with the kernel's, on 500
-  random folders.
-- The report: its chains of hops, its counts, and its escaping of names.
+- That the C code's answers match the disk. `test/entries.py` tries hidden and odd names, special
+  files and a folder of 70,000 links. `test/faults.sh` builds the program on a failing disk, and
+  breaks a listing at each of its calls in turn.
+- That those rules of resolution are Linux's. `test/kernel.py` compares the verdicts with the
+  kernel's, on 500 random folders.
+- What each line of the report says: its words, the names in it and their escaping, the entry that
+  a reason blames, and the counts. Also the order of the findings. `test/kernel.py` compares whole
+  reports with a plain walk of the disk, since the kernel doesn't say which links it followed.
+- That an error exits with 2, and which folders the sandbox refuses. The part about root is only
+  tested when the tests run as root.
 
-That the C code changes nothing, and opens no folder or file of yours outside FOLDER, is enforced
-at run time by its sandbox.
+## What's checked at run time
+- The sandbox stops the C code from changing anything, and from opening a folder or file of yours
+  outside FOLDER.
+- Each name that the C code lists is checked not to be empty, `.` or `..`, or to have a slash or a
+  zero byte. One that does stops the run with a panic.
