@@ -6,6 +6,8 @@ import ./tracing { Problem, Verdict, max_hops, verdict }
 import ./tree { Gap, Id, Tree, child_path, max_folder_depth, max_path_bytes }
 
 pub fn print(tree: Tree, audit: Audit) fails io.Error {
+  claim if fails { io.with_stdout failed _ }
+
   // No finding is left out.
   claim if succeeds {
     io.printed()
