@@ -34,6 +34,15 @@ mkdir -p "long/$(printf '%0250d/' $(seq 20))"
 check 1 long 'FAILED: 0 outside, 0 looping, 0 dangling, 1 unresolved, and 0 sound links'
 grep -q 'has a path of more than 2048 bytes' output
 
+# The limit is on paths in the folder, so the folder's own path doesn't count against it.
+far=far/$(printf '%0250d/' $(seq 12))
+inside=$(printf '%0250d/' $(seq 8))
+mkdir -p "near/$inside" "$far"
+ln -s . "near/$inside/here"
+check 0 near 'passed: 1 sound link'
+mv near "$far"
+check 0 "${far}near" 'passed: 1 sound link'
+
 # In "wide", there are 100,000 links. In "costly", 1,000 each take 40 hops of the longest target.
 python3 - <<'END'
 import os
