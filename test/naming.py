@@ -1,6 +1,9 @@
 #!/usr/bin/env python3
-"""Checks that a report is about one folder, whatever becomes of its name during the run."""
+"""Checks that a report depends only on the folder that FOLDER led to when the run began, and not on
+how that was named, or on what became of the name afterward.
+"""
 import ctypes
+import itertools
 import os
 import select
 import subprocess
@@ -47,3 +50,55 @@ outside: z
 
 FAILED: 1 outside, 0 looping, 0 dangling, 0 unresolved, and 20,000 sound links
 """, 1), result
+
+# This release has a folder and links to read after the change, one with the longest allowed path.
+release = "site/releases/1"
+make_release(release, last="y")
+longest = "y/" + ("d" * 250 + "/") * 8 + "e" * 38
+os.makedirs(os.path.dirname(f"{release}/{longest}"))
+os.symlink(".", f"{release}/{longest}")
+os.symlink("../..", f"{release}/y/out")
+expected = """\
+outside: y/out
+  1. y/out -> ../..
+  a ".." in the target of y/out steps out of the deployment folder
+
+FAILED: 1 outside, 0 looping, 0 dangling, 0 unresolved, and 20,002 sound links
+""", 1
+
+os.symlink("releases/1", "site/current")
+os.symlink("site", "live")
+steps = ["live", "site", "site/current", "site/releases", release]
+names = [release, "site/current", "live/current/", "live/current/../1"]
+names += [f"{os.getcwd()}/live/current", "./" * 2030 + release]
+
+
+def take_away(step):
+    os.rename(step, f"{step}.aside")
+
+
+def replace_with_folder(step):
+    take_away(step)
+    os.mkdir(step)
+
+
+def replace_with_link(step):
+    take_away(step)
+    os.symlink(os.path.abspath("new"), step)
+
+
+def put_back(step):
+    if os.path.islink(step):
+        os.unlink(step)
+    elif os.path.exists(step):
+        os.rmdir(step)
+    os.rename(f"{step}.aside", step)
+
+
+wrong = []
+cases = list(itertools.product(names, steps, [take_away, replace_with_folder, replace_with_link]))
+for name, step, change in cases:
+    if run_while(name, lambda: change(step)) != expected:
+        wrong.append((name[-40:], step, change.__name__))
+    put_back(step)
+assert not wrong, f"{len(wrong)} of {len(cases)} reports are wrong: {wrong}"
