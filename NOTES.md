@@ -19,6 +19,8 @@
 7. Every entry is looked at, hidden or not. A listing that ends in an error isn't believed, even in
    part.
 8. A finding shows each link that was followed, in order.
+9. A report is about the one folder that FOLDER led to when the run began, however it was named and
+   whatever becomes of that name.
 
 ## Other rules
 - Findings go to standard output, a folder at a time, with names in byte order.

@@ -31,7 +31,8 @@ It exits with 0 if every link is sound, 1 if anything is reported, and 2 if the 
 listed, the command line is wrong or the report can't be written. If it writes to a pipe whose
 reader has gone, it ends by SIGPIPE instead (141 in a shell).
 
-The folder mustn't change during the run. The sandbox sets some limits too:
+What's in the folder mustn't change during the run. Its name may: if `current` is moved on to another
+release, the run finishes the one that it began. The sandbox sets some limits too:
 
 - It refuses a FOLDER that contains your home folder, or is in /dev, /proc or /sys, and the run
   exits with 2. The home folder itself is checked as usual.
@@ -40,9 +41,9 @@ The folder mustn't change during the run. The sandbox sets some limits too:
   and reports it as unresolved, or exits with 2 if it's FOLDER itself. Run it as that user.
 
 ## How it works
-Sandboxed C (`src/deployment.c`) lists folders and calls `readlink`, with leave to read only that
-folder. `src/survey.stet` gathers its answers into a tree, and `src/tracing.stet` resolves each link
-in that tree. 100,000 links take under a second.
+Sandboxed C (`src/deployment.c`) enters FOLDER, and from there lists folders and calls `readlink`.
+`src/survey.stet` gathers its answers into a tree, and `src/tracing.stet` resolves each link in that
+tree. 100,000 links take under a second.
 
 ## What's proved
 The proofs start from the C code's answers, whatever those are, and end at the bytes that are handed
@@ -53,6 +54,7 @@ to standard output. They don't show that a run ends or never panics, but a panic
   listed, or else marked as unknown. Each link has the target that `readlink` gave for its path.
 - A target is only used if `readlink` left room in its buffer.
 - An entry is only unknown if it's past a limit, or the C code failed to read it.
+- It enters the folder once, before it reads anything, and never uses the folder's name again.
 - It only asks about FOLDER, and about folders and links that were listed below it, within the
   limits. So it never goes through a link. Nothing else in the program reads the disk.
 
@@ -73,7 +75,8 @@ and shares no code with it:
 ## What's only tested
 - That the C code's answers match the disk. `test/entries.py` tries hidden and odd names, special
   files and a folder of 70,000 links. `test/faults.sh` builds the program on a failing disk, and
-  breaks a listing at each of its calls in turn.
+  breaks a listing at each of its calls in turn. `test/naming.py` moves and replaces the folder's
+  name during a run.
 - That those rules of resolution are Linux's. `test/kernel.py` compares the verdicts with the
   kernel's, on 500 random folders.
 - What each line of the report says: its words, the names in it and their escaping, the entry that

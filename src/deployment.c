@@ -20,16 +20,21 @@ static char *put_real_name(char *end, Text name) {
   return end;
 }
 
-// Returns root/path as a C string, or NULL if a zero byte would make it name something else.
-static const char *full_path(Text root, Bytes path) {
-  char *joined = stet_allocate(root.size + 1 + path.size + 1);
-  char *end = put_real_name(joined, root);
-  *end++ = '/';
-  if (path.size > 0) end = mempcpy(end, path.data, path.size);
-  return strlen(joined) == (size_t)(end - joined) ? joined : NULL;
+// Returns the path as a C string, or NULL if a zero byte would make it name something else.
+static const char *c_path(Bytes path) {
+  if (path.size == 0) return ".";
+  if (memchr(path.data, 0, path.size)) return NULL;
+  return memcpy(stet_allocate(path.size + 1), path.data, path.size);
 }
 
 static StetOutcome fail_with_errno(int error) { return stet_fail("%s", strerror(error)); }
+
+static StetOutcome deployment_enter(Text folder, StetOutcome ok(void)) {
+  char *location = stet_allocate(folder.size + 1);
+  char *end = put_real_name(location, folder);
+  if (strlen(location) != (size_t)(end - location)) return fail_with_errno(EINVAL);
+  return chdir(location) != 0 ? fail_with_errno(errno) : ok();
+}
 
 static FileType file_type_of(mode_t mode) {
   return S_ISDIR(mode) ? FileType_folder : S_ISLNK(mode) ? FileType_link : FileType_other;
@@ -53,8 +58,8 @@ static int read_entries(DIR *folder, ListedList *entries) {
   }
 }
 
-static StetOutcome deployment_list(Text root, Bytes path, StetOutcome ok(ListedList result)) {
-  const char *location = full_path(root, path);
+static StetOutcome deployment_list(Bytes path, StetOutcome ok(ListedList result)) {
+  const char *location = c_path(path);
   if (!location) return fail_with_errno(EINVAL);
   DIR *folder = opendir(location);
   if (!folder) return fail_with_errno(errno);
@@ -65,9 +70,9 @@ static StetOutcome deployment_list(Text root, Bytes path, StetOutcome ok(ListedL
   return error ? fail_with_errno(error) : ok(entries);
 }
 
-static StetOutcome deployment_read_link(Text root, Bytes path, int64_t buffer_size,
+static StetOutcome deployment_read_link(Bytes path, int64_t buffer_size,
                                         StetOutcome ok(Bytes result)) {
-  const char *location = full_path(root, path);
+  const char *location = c_path(path);
   if (!location) return fail_with_errno(EINVAL);
   uint8_t *buffer = stet_allocate(buffer_size);
   ssize_t size = readlink(location, (char *)buffer, buffer_size);

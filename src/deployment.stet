@@ -1,8 +1,8 @@
 // The program's only view of the disk. deployment.c answers the port from a sandbox, and decides
 // nothing.
 //
-// A `path` is relative to `root`, and is empty for the root itself. Paths, names and targets are
-// bytes, since they needn't be UTF-8.
+// A `path` is relative to the folder that was entered, and is empty for that folder itself. Paths,
+// names and targets are bytes, since they needn't be UTF-8.
 
 import glue
 import grants
@@ -15,10 +15,13 @@ pub type FileType = folder | link | other
 pub data Listed { name: Name, file_type: FileType }
 
 pub port Deployment {
+  // Makes this the sandbox's working folder. That stays the same folder, whatever becomes of its
+  // name.
+  enter(folder: grants.Readable) fails glue.LibraryError
+
   // Lists a folder in no particular order, without "." and "..", and follows none of its links.
-  list(root: grants.Readable, path: [u8]) readonly -> List<Listed> fails glue.LibraryError
+  list(path: [u8]) readonly -> List<Listed> fails glue.LibraryError
 
   // Returns what readlink put in a buffer of this size. It cuts a longer target short in silence.
-  read_link(root: grants.Readable, path: [u8], buffer_size: Size) readonly -> List<u8>
-    fails glue.LibraryError
+  read_link(path: [u8], buffer_size: Size) readonly -> List<u8> fails glue.LibraryError
 }

@@ -2,8 +2,8 @@
 // to the scripts in test/.
 
 fn listing(path: [u8]) -> List<Text> {
-  entries = Deployment.list(grants.readable("testdata/release"), path)
-  entries.map(entry => "{entry.name.utf8_lossy()}: {entry.file_type}").sorted()
+  Deployment.enter(grants.readable("testdata/release"))
+  Deployment.list(path).map(entry => "{entry.name.utf8_lossy()}: {entry.file_type}").sorted()
 }
 
 test "a listing has each name and its type" {
@@ -16,17 +16,21 @@ test "a folder that can't be listed is a failure, and not an empty list" {
   expect listing("VERSION") fails glue.LibraryError { message: "Not a directory" }
 }
 
+test "only a folder can be entered" {
+  expect Deployment.enter(grants.readable("testdata/release/VERSION")) fails glue.LibraryError {
+    message: "Not a directory",
+  }
+}
+
 test "a zero byte can't cut a path short" {
   expect listing("bin\0lib") fails glue.LibraryError { message: "Invalid argument" }
 }
 
 test "readlink's errors are passed on" {
-  root = grants.readable("testdata/release")
-  expect Deployment.read_link(root, "VERSION", 16) fails glue.LibraryError {
-    message: "Invalid argument",
-  }
+  Deployment.enter(grants.readable("testdata/release"))
+  expect Deployment.read_link("VERSION", 16) fails glue.LibraryError { message: "Invalid argument" }
 
-  expect Deployment.read_link(root, "latest", 16) fails glue.LibraryError {
+  expect Deployment.read_link("latest", 16) fails glue.LibraryError {
     message: "No such file or directory",
   }
 }

@@ -34,7 +34,9 @@ fn FakeDeployment.check_access(self, path: [u8]) {
 }
 
 pub FakeDeployment is Deployment {
-  fn list(self, _root: grants.Readable, path: [u8]) -> List<Listed> {
+  fn enter(self, _folder: grants.Readable) {}
+
+  fn list(self, path: [u8]) -> List<Listed> {
     @check_access(path)
     prefix = if path.is_empty() { List<u8>() } else { concat([path, "/"]) }
     @items.filter_map(item => {
@@ -44,7 +46,7 @@ pub FakeDeployment is Deployment {
     })
   }
 
-  fn read_link(self, _root: grants.Readable, path: [u8], buffer_size: Size) -> List<u8> {
+  fn read_link(self, path: [u8], buffer_size: Size) -> List<u8> {
     @check_access(path)
     link = @items.first_where(item => item.path.bytes == path) else panic("it was listed")
     link.target.bytes.first_items(buffer_size)

@@ -14,40 +14,41 @@ const buffer_size = max_path_bytes + 1
 pub fn survey(folder: grants.Readable) -> Tree {
   claim if succeeds { is_faithful(result) }
   claim if fails {
-    any Deployment.list(_, path) failed _ { path.size == 0 }
+    Deployment.enter failed _ or any Deployment.list(path) failed _ { path.size == 0 }
   }
 
+  // It looks the folder's name up just once, before it reads anything. So all of the answers are
+  // about one folder.
+  claim Deployment.enter.calls.size <= 1
+  claim before Deployment.list(_) { Deployment.enter returned _ }
+  claim before Deployment.read_link(_, _) { Deployment.enter returned _ }
+
   // It keeps to the limits.
-  claim before Deployment.list(_, path) { path.size <= 2048 and depth_of(path) <= 256 }
-  claim before Deployment.read_link(_, path, _) { path.size <= 2048 }
+  claim before Deployment.list(path) { path.size <= 2048 and depth_of(path) <= 256 }
+  claim before Deployment.read_link(path, _) { path.size <= 2048 }
 
   // It only goes down through real folders, and never through a link.
-  claim before Deployment.list(_, path) { path.size == 0 or was_listed(path, :folder) }
-  claim before Deployment.read_link(_, path, _) { was_listed(path, :link) }
+  claim before Deployment.list(path) { path.size == 0 or was_listed(path, :folder) }
+  claim before Deployment.read_link(path, _) { was_listed(path, :link) }
 
+  Deployment.enter(folder)
   var tree = Tree.new()
-  add_contents(folder, edit tree, root, Deployment.list(folder, ""), depth: 1)
+  add_contents(edit tree, root, Deployment.list(""), depth: 1)
   tree
 }
 
 // `depth` is how many names the path of each of these entries has.
-fn add_contents(
-  folder: grants.Readable,
-  edit tree: Tree,
-  parent: Id,
-  take listing: List<Listed>,
-  depth: Int,
-) {
+fn add_contents(edit tree: Tree, parent: Id, take listing: List<Listed>, depth: Int) {
   proved require parent < tree.entries.size and tree.entries[parent].children.is_empty()
   proved require depth == depth_of(tree.entries[parent].path) + 1
   claim only_fills(old tree, tree, parent)
   claim has_contents(tree, tree.entries[parent], old listing)
   claim every id in (old tree).entries.size..tree.entries.size { was_read(tree, tree.entries[id]) }
-  claim before Deployment.list(_, path) {
+  claim before Deployment.list(path) {
     lists((old tree).entries[parent].path, old listing, path, :folder) or was_listed(path, :folder)
   }
 
-  claim before Deployment.read_link(_, path, _) {
+  claim before Deployment.read_link(path, _) {
     lists((old tree).entries[parent].path, old listing, path, :link) or was_listed(path, :link)
   }
 
@@ -63,37 +64,37 @@ fn add_contents(
     path = child_path(parent_path, listed.name)
     match listed.file_type {
       :other => _ = tree.add(parent, listed.name, :file)
-      :link => _ = tree.add(parent, listed.name, read_link(folder, path))
+      :link => _ = tree.add(parent, listed.name, read_link(path))
       :folder => {
-        contents = list_folder(folder, path, depth) catch gap {
+        contents = list_folder(path, depth) catch gap {
           _ = tree.add(parent, listed.name, :unknown(gap))
           continue
         }
 
         id = tree.add(parent, listed.name, :folder)
-        add_contents(folder, edit tree, id, contents, depth + 1)
+        add_contents(edit tree, id, contents, depth + 1)
       }
     }
   }
 }
 
-fn list_folder(folder: grants.Readable, path: [u8], depth: Int) -> List<Listed> {
+fn list_folder(path: [u8], depth: Int) -> List<Listed> {
   if depth > max_folder_depth { fail Gap.too_deep }
   if path.size > max_path_bytes { fail Gap.path_too_long }
-  Deployment.list(folder, path) catch e { fail Gap.unreadable(e.message) }
+  Deployment.list(path) catch e { fail Gap.unreadable(e.message) }
 }
 
-fn read_link(folder: grants.Readable, path: [u8]) -> Kind {
+fn read_link(path: [u8]) -> Kind {
   // A target is only believed if readlink left room in the buffer. Otherwise it's unknown.
   claim result is :link(_) | :unknown(_)
   claim if result is :link(target) {
-    any Deployment.read_link(_, asked, size) returned filled {
+    any Deployment.read_link(asked, size) returned filled {
       asked == path and filled == target and filled.size < size
     }
   }
 
   if path.size > max_path_bytes { return :unknown(:path_too_long) }
-  answer = Deployment.read_link(folder, path, buffer_size) catch e {
+  answer = Deployment.read_link(path, buffer_size) catch e {
     return :unknown(:unreadable(e.message))
   }
 

@@ -3,7 +3,7 @@
 import ./deployment { Name }
 
 // The longest link target, and the longest path below the deployment folder. That's half of what
-// Linux allows, which leaves the other half for the path of the folder itself.
+// Linux allows, which leaves the other half for the path of wherever it's shipped to.
 pub const max_path_bytes = 2048
 pub const max_folder_depth = 256
 

@@ -4,6 +4,7 @@
 // later ones work. Reading a link named "readlink" fails too.
 #include <dirent.h>
 #include <errno.h>
+#include <limits.h>
 #include <stdlib.h>
 #include <string.h>
 #include <sys/stat.h>
@@ -17,8 +18,10 @@ static int number_after(const char *prefix, const char *path) {
 }
 
 static DIR *faulty_opendir(const char *path) {
-  calls_until_readdir_fails = number_after("/readdir-", path);
-  calls_until_fstatat_fails = number_after("/fstatat-", path);
+  char whole_path[PATH_MAX];
+  if (!realpath(path, whole_path)) return NULL;
+  calls_until_readdir_fails = number_after("/readdir-", whole_path);
+  calls_until_fstatat_fails = number_after("/fstatat-", whole_path);
   return opendir(path);
 }
 
@@ -36,7 +39,7 @@ static int faulty_fstatat(int folder, const char *name, struct stat *status, int
 }
 
 static ssize_t faulty_readlink(const char *path, char *buffer, size_t size) {
-  if (strstr(path, "/readlink")) return errno = EIO, -1;
+  if (strcmp(path, "readlink") == 0) return errno = EIO, -1;
   return readlink(path, buffer, size);
 }
 
