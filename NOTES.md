@@ -5,6 +5,14 @@
   if it points into the folder today, because it stops doing so once the folder is shipped.
 - **Is a link sound if it leaves and comes back,** as `../release/app` does inside `release`? No.
   The spec says that tracing stops at the boundary, so it's reported as outside.
+- **Should a change in the folder during the run fail it?** Today it isn't looked for. A link that's
+  added after its folder was listed is missed, and if a link takes a folder's place, targets are
+  read through it, even outside. A second survey could catch most changes, in twice the time.
+- **Should some of the 40 hops be kept in reserve?** Linux also counts the links on the way to the
+  folder. So a link of exactly 40 hops passes here, but can't be opened as `current/link`.
+- **Are the sandbox's refusals acceptable?** README.md lists them. A release in /dev/shm can't be
+  checked at all, and root can't check one in another user's private home. Such a run never passes.
+  They come with the toolchain's sandbox, and the spec asks for a sandbox.
 
 ## Rules that must always hold
 1. A link that leaves the folder never passes, even if it gets out by way of a linked directory and
@@ -32,5 +40,6 @@
   since it could hide a link. So is a link that reaches it.
 - Names are compared byte for byte, even on a disk that ignores case.
 - A path is quoted if it's empty or has a space, a quote, a backslash, a control character or a byte
-  that isn't UTF-8. The last two are written as `\xNN`.
+  that isn't UTF-8. The last two are written as `\xNN`, as are Unicode's line separators and marks
+  of direction.
 - FOLDER may itself be a link. The boundary is the folder that it leads to.

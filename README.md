@@ -25,20 +25,21 @@ Here a link seems to stay in `config`, but gets out through a linked directory:
 | outside | A `..` steps above the folder, or a target is absolute. Tracing stops there. |
 | looping | Resolving a link needs that same link's answer. Merely using a link twice is fine. |
 | dangling | A name doesn't exist, or a file is used as a folder. |
-| unresolved | It takes over 40 hops (Linux's own limit), a target or a path in the folder is over 2,048 bytes, a folder is over 256 deep, or something can't be read. |
+| unresolved | It takes over 40 hops (Linux's own limit), a target or the path of a link or folder below FOLDER is over 2,048 bytes, a folder is over 256 deep, or something can't be read. |
 
 It exits with 0 if every link is sound, 1 if anything is reported, and 2 if the folder can't be
 listed, the command line is wrong or the report can't be written. If it writes to a pipe whose
 reader has gone, it ends by SIGPIPE instead (141 in a shell).
 
-What's in the folder mustn't change during the run. Its name may: if `current` is moved on to another
-release, the run finishes the one that it began. The sandbox sets some limits too:
+What's in the folder mustn't change during the run, or a bad link may be missed with no warning. Its
+name may change: if `current` is moved on to another release, the run finishes the one that it
+began. The sandbox sets some limits too:
 
 - It refuses a FOLDER that contains your home folder, or is in /dev, /proc or /sys, and the run
   exits with 2. The home folder itself is checked as usual.
 - The same goes for a FOLDER with a line break in its name. Name it through a link instead.
 - Root has no special rights there. So a run as root can't read another user's folder of mode 700,
-  and reports it as unresolved, or exits with 2 if it's FOLDER itself. Run it as that user.
+  and reports it as unresolved, or exits with 2 if it's FOLDER or above it. Run it as that user.
 
 ## How it works
 Sandboxed C (`src/deployment.c`) enters FOLDER, and from there lists folders and calls `readlink`.
@@ -56,13 +57,15 @@ to standard output. They don't show that a run ends or never panics, but a panic
 - An entry is only unknown if it's past a limit, or the C code failed to read it.
 - It enters the folder once, before it reads anything, and never uses the folder's name again.
 - It only asks about FOLDER, and about folders and links that were listed below it, within the
-  limits. So it never goes through a link. Nothing else in the program reads the disk.
+  limits. So it never goes through a link, unless one takes a folder's place during the run.
+  Nothing else in the program reads the disk.
 
 **The tracer,** against the rules of path resolution in `src/meaning.stet`, which has no hop limit
 and shares no code with it:
 - Each verdict of outside or dangling is right, and a link that resolves in 40 hops always passes.
 - A path that resolves is never called a loop, however many hops it takes or links it repeats.
-- It only gives up on a link that needs over 40 hops, or meets something unknown.
+- It only gives up on a link that can't be resolved in 40 hops, or meets something unknown. So a
+  loop never passes, but it's only tested that it's called looping and not unresolved.
 - A finding's hops are the links that its path really goes through, in order, repeats included. The
   chain is complete, except that it stops at 40 hops, or where a loop comes back.
 
@@ -87,6 +90,6 @@ and shares no code with it:
 
 ## What's checked at run time
 - The sandbox stops the C code from changing anything, and from opening a folder or file of yours
-  outside FOLDER.
+  outside FOLDER. It doesn't limit which links `readlink` may read.
 - Each name that the C code lists is checked not to be empty, `.` or `..`, or to have a slash or a
   zero byte. One that does stops the run with a panic.
