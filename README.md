@@ -17,6 +17,7 @@ Here a link seems to stay in `config`, but gets out through a linked directory:
       1. config/key -> top/../secret
       2. config/top -> ..
       a ".." in the target of config/key steps out of the deployment folder
+      it leads to ../secret
 
     FAILED: 1 outside, 0 looping, 0 dangling, 0 unresolved, and 1 sound link
 

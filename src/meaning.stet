@@ -5,7 +5,8 @@
 
 import ./tree { Tree }
 
-pub spec type End = at(Int) | outside | nowhere | unknown | unfinished
+// A path that ends outside has a destination, which is what was left to follow at the boundary.
+pub spec type End = at(Int) | outside(List<u8>) | nowhere | unknown | unfinished
 
 // `hops` has the links that were expanded on the way, in order.
 pub spec data Outcome { end: End, hops: List<Int> = [] }
@@ -20,7 +21,10 @@ pub spec fn meaning(tree: Tree, id: Int, depth: Int) -> Outcome {
     :link(target) => {
       if depth <= 0 { return Outcome { end: :unfinished } }
       if target.size == 0 { return Outcome { end: :nowhere, hops: [id] } }
-      if target[0] == '/' { return Outcome { end: :outside, hops: [id] } }
+      if target[0] == '/' {
+        return Outcome { end: :outside(spelling(target)), hops: [id] }
+      }
+
       inner = path_meaning(tree, entry.parent, target.parts('/'), depth - 1)
       Outcome { end: inner.end, hops: [id] + inner.hops }
     }
@@ -32,9 +36,11 @@ pub spec fn path_meaning(tree: Tree, start: Int, names: [[u8]], depth: Int) -> O
 
   if names.size == 0 { return Outcome { end: :at(start) } }
   named = name_meaning(tree, start, names[0])
-  :at(id) = named else return Outcome { end: named }
+  :at(id) = named else return Outcome { end: cut_off(named, names[1..]) }
   first = meaning(tree, id, depth)
-  :at(next) = first.end else return first
+  :at(next) = first.end
+    else return Outcome { end: cut_off(first.end, names[1..]), hops: first.hops }
+
   rest = path_meaning(tree, next, names[1..], depth)
   Outcome { end: rest.end, hops: first.hops + rest.hops }
 }
@@ -44,10 +50,28 @@ pub spec fn name_meaning(tree: Tree, folder: Int, name: [u8]) -> End {
   if entry.kind is not :folder { return :nowhere }
   if name == "" or name == "." { return :at(folder) }
   if name == ".." {
-    return if folder == 0 { :outside } else { :at(entry.parent) }
+    return if folder == 0 { :outside(['.', '.']) } else { :at(entry.parent) }
   }
 
   if entry.children.get(name) is some(child) { :at(child) } else { :nowhere }
+}
+
+// How a path ends if it stops with these names still waiting.
+pub spec fn cut_off(end: End, waiting: [[u8]]) -> End {
+  if end is :outside(destination) { :outside(followed_by(destination, waiting)) } else { end }
+}
+
+// A path without its "." and empty names.
+pub spec fn spelling(path: [u8]) -> [u8] {
+  followed_by(if path.size > 0 and path[0] == '/' { ['/'] } else { [] }, path.parts('/'))
+}
+
+pub spec fn followed_by(path: [u8], names: [[u8]]) -> [u8] {
+  if names.size == 0 { return path }
+  front = followed_by(path, names[..names.size - 1])
+  last = names[names.size - 1]
+  if last == "" or last == "." { return front }
+  if front == "" or front == "/" { front + last } else { front + ['/'] + last }
 }
 
 pub spec fn finishes(tree: Tree, id: Int, depth: Int) -> Bool {

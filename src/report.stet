@@ -2,7 +2,7 @@
 
 import io
 import ./audit { Audit, Finding }
-import ./tracing { Problem, Verdict, max_hops, verdict }
+import ./tracing { Problem, Verdict, WayOut, max_hops, verdict }
 import ./tree { Gap, Id, Tree, child_path, max_folder_depth, max_path_bytes }
 
 pub fn print(tree: Tree, audit: Audit) fails io.Error {
@@ -59,15 +59,22 @@ fn hop_line(tree: Tree, number: Int, hop: Id) -> Text {
 
 fn reason(tree: Tree, problem: Problem) -> Text {
   match problem {
-    :steps_above_root(link) =>
-      "a \"..\" in the target of {shown_path(tree, link)} steps out of the deployment folder"
-    :absolute_target => "an absolute target names a place on the machine, not in what is shipped"
+    :leaves(way_out, destination) =>
+      "{way_out_reason(tree, way_out)}\n  it leads to {shown(destination)}"
     :comes_back_to(link) => "this comes back to {shown_path(tree, link)}, which isn't resolved yet"
     :empty_target => "an empty target names nothing"
     :missing(folder, name) => "{shown(child_path(tree.path(folder), name))} doesn't exist"
     :not_a_folder(id) => "{shown_path(tree, id)} isn't a folder"
     :too_many_hops => "this takes more than {max_hops} hops"
     :unknown(id, gap) => "{shown_path(tree, id)} {gap_reason(gap)}"
+  }
+}
+
+fn way_out_reason(tree: Tree, way_out: WayOut) -> Text {
+  match way_out {
+    :steps_above_root(link) =>
+      "a \"..\" in the target of {shown_path(tree, link)} steps out of the deployment folder"
+    :absolute_target => "an absolute target names a place on the machine, not in what is shipped"
   }
 }
 

@@ -6,7 +6,9 @@ fn first_finding(lines: [Text]) -> Text {
 }
 
 fn first_reason(lines: [Text]) -> Text {
-  first_finding(lines).lines().last()?.trim() else panic("a finding has a reason")
+  finding = first_finding(lines)
+  line = finding.lines().last_where(line => not line.starts_with("  it leads to "))
+  line?.trim() else panic("a finding has a reason")
 }
 
 test "a finding shows each hop, and which target steps out" {
@@ -15,6 +17,17 @@ test "a finding shows each hop, and which target steps out" {
       1. a/key -> top/../key
       2. a/top -> ..
       a ".." in the target of a/key steps out of the deployment folder
+      it leads to ../key
+
+    """
+}
+
+test "an absolute target's finding ends with its destination, quoted as any path is" {
+  expect first_finding(["a -> /my data//"]) == """
+    outside: a
+      1. a -> "/my data//"
+      an absolute target names a place on the machine, not in what is shipped
+      it leads to "/my data"
 
     """
 }
@@ -49,7 +62,14 @@ test "the step out is blamed on the link whose target has it" {
 
 test "no part of a finding has a raw name in it" {
   name = "x\npassed"
-  link = each("{name} -> ..", "{name} -> {name}", "a -> {name}", "!{name}/", "!{name} -> .")
+  link = each(
+    "{name} -> ..",
+    "{name} -> {name}",
+    "a -> {name}",
+    "a -> /{name}",
+    "!{name}/",
+    "!{name} -> .",
+  )
   expect not first_finding([link]).contains(name)
   expect not first_finding(["a -> {name}/b", each(name, "{name}/")]).contains(name)
 }

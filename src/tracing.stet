@@ -3,15 +3,19 @@
 
 part proofs/tracing
 
+import ./destination { extended, tidied }
 import ./meaning { End, Outcome, deeper_is_the_same, finishes, meaning, name_meaning, path_meaning }
 import ./tree { Gap, Id, Target, Tree, root }
 
 // Linux gives up after this many links too, so a longer chain wouldn't work once it's shipped.
 pub const max_hops = 40
 
-pub type Problem =
+pub type WayOut =
   | steps_above_root(link: Id)  // This is the link whose target has the "..".
   | absolute_target
+
+pub type Problem =
+  | leaves(WayOut, destination: List<u8>)
   | comes_back_to(Id)
   | empty_target
   | missing(folder: Id, name: List<u8>)
@@ -22,7 +26,7 @@ pub type Problem =
 pub type Verdict = outside | looping | dangling | unresolved
 
 pub table verdict(problem: Problem) -> Verdict {
-  :steps_above_root(_) or :absolute_target            => :outside
+  :leaves(_, _)                                       => :outside
   :comes_back_to(_)                                   => :looping
   :empty_target or :missing(_, _) or :not_a_folder(_) => :dangling
   :too_many_hops or :unknown(_, _)                    => :unresolved
@@ -41,7 +45,7 @@ pub spec fn matches(ending: Ending, end: End) -> Bool {
   match ending {
     :arrives(id) => end == :at(id)
     :stops(problem) => match verdict(problem) {
-      :outside => end is :outside
+      :outside => problem is :leaves(_, destination) and end == :outside(destination)
       :looping => end is :unfinished
       :dangling => end is :nowhere
       :unresolved => end is :unknown
@@ -61,7 +65,7 @@ pub spec fn are_real_hops(hops: [Int], ending: Ending, real: [Int]) -> Bool {
 
 // Works out where an entry leads. A file or a folder leads to itself.
 pub fn trace_entry(tree: Tree, id: Id) -> Trace {
-  // Every verdict is right, unless the tracer says that it gave up.
+  // Every verdict and destination is right, unless the tracer says that it gave up.
   claim result.ending is :stops(:too_many_hops)
     or matches(result.ending, meaning(tree, id, max_hops).end)
 
@@ -77,9 +81,9 @@ pub fn trace_entry(tree: Tree, id: Id) -> Trace {
     every depth: Int { not finishes(tree, id, depth) }
   }
 
-  // A link that gets out, in however many hops, never passes.
+  // A link that gets out, in however many hops, is never sound.
   claim every depth: Int {
-    if meaning(tree, id, depth).end is :outside { result.ending is :stops(_) }
+    if meaning(tree, id, depth).end is :outside(_) { result.ending is :stops(_) }
   }
 
   // A link that resolves in 40 hops always passes.
@@ -153,7 +157,7 @@ fn resolve(tree: Tree, id: Id, pending: [Id], edit hops: List<Id>) -> Id {
       if hops.size >= max_hops { fail Problem.too_many_hops }
       hops.push(id)
       if target.is_empty() { fail Problem.empty_target }
-      if target[0] == '/' { fail Problem.absolute_target }
+      if target[0] == '/' { fail Problem.leaves(:absolute_target, tidied(target)) }
       prove every depth: Int {
         if finishes(tree, id, depth - 1) { finishes(tree, id, depth) }
       } by {
@@ -203,18 +207,21 @@ fn walk(tree: Tree, link: Id, target: Target, pending: [Id], edit hops: List<Id>
     }
   }
 
-  var here = tree.entries[link].parent
-  for name in target.split('/') {
+  var here = tree.entries[link].parent, names = target.split('/')
+  while names.next() is some(name) {
     invariant every depth: Int {
       continues(
         target_meaning(tree, link, target, depth),
         depth,
         hops[old hops.size..],
-        path_meaning(tree, here, _rest.remaining(), depth),
+        path_meaning(tree, here, names.remaining(), depth),
       )
     }
 
-    here = resolve(tree, step(tree, link, here, name), pending, edit hops)
+    here = resolve(tree, step(tree, link, here, name), pending, edit hops) catch problem {
+      :leaves(way_out, destination) = problem else fail problem
+      fail Problem.leaves(way_out, extended(destination, names.list()))
+    }
   }
 
   here
@@ -233,7 +240,7 @@ fn step(tree: Tree, link: Id, here: Id, name: [u8]) -> Id {
   if entry.kind is not :folder { fail Problem.not_a_folder(here) }
   if name.is_empty() or name == "." { return here }
   if name == ".." {
-    if here == root { fail Problem.steps_above_root(link) }
+    if here == root { fail Problem.leaves(:steps_above_root(link), name) }
     return entry.parent
   }
 

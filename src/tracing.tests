@@ -12,6 +12,13 @@ fn traced(lines: [Text]) -> Text {
   }
 }
 
+fn destination_of(lines: [Text]) -> Text {
+  tree = tree_of(lines)
+  start = tree.entries[root].children.get("start") else panic("each case has a start")
+  :stops(:leaves(_, destination)) = trace_entry(tree, start).ending else panic("each case leaves")
+  destination.utf8_lossy()
+}
+
 // This many links in a row, the first being "start" and the last pointing at `end`.
 fn chain(links: Int, end: Str) -> List<Text> {
   List.filled_by(links, at => {
@@ -45,6 +52,23 @@ test "a step up from a linked directory goes to its real parent" {
   // As text, this one leaves the folder.
   expect traced(["start -> deep/../../app", "deep -> a/b", "a/", "a/b/", "app"])
     == "start deep = /app"
+}
+
+test "a destination begins at the way out, and cancels nothing" {
+  expect destination_of(["start -> lib/../../a/./b//", "lib/"]) == "../a/b"
+  expect destination_of(["start -> ../../a/../b/.."]) == "../../a/../b/.."
+  expect destination_of(["start -> lib/up", "lib/", "lib/up -> ../.."]) == ".."
+  expect destination_of(["start -> //opt/./../etc/"]) == "/opt/../etc"
+  expect destination_of(["start -> /."]) == "/"
+}
+
+test "a destination goes on with each target that was waiting, innermost first" {
+  expect destination_of(["start -> a/4/5", "a -> b/./3/", "b -> ../1/2"]) == "../1/2/3/4/5"
+  expect destination_of(["start -> a/../key", "a -> ../log/"]) == "../log/../key"
+  expect destination_of(["start -> a/opt", "a -> /"]) == "/opt"
+
+  // A link that has resolved isn't waiting, and names past the boundary aren't looked up.
+  expect destination_of(["start -> here/a/here/start", "here -> .", "a -> .."]) == "../here/start"
 }
 
 test "a link that needs its own answer loops" {

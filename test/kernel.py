@@ -51,30 +51,38 @@ class Stop(Exception):
     """Has a verdict and its reason."""
 
 
-def follow(folder, link, hops, waiting):
-    """Returns the names that lead to where a link ends, and adds a line to hops for each link."""
+def leads_to(start, names):
+    return "\n  it leads to " + start + "/".join(name for name in names if name not in ("", "."))
+
+
+def follow(folder, link, hops, waiting, rest):
+    """Returns the names that lead to where a link ends, and adds a line to hops for each link.
+
+    `rest` has the names that the waiting links have yet to follow.
+    """
     if link in waiting:
         raise Stop("looping", f"this comes back to {link}, which isn't resolved yet")
     target = os.readlink(f"{folder}/{link}")
     hops.append(f"  {len(hops) + 1}. {link} -> {target}\n")
+    names = target.split("/")
     if target.startswith("/"):
         reason = "an absolute target names a place on the machine, not in what is shipped"
-        raise Stop("outside", reason)
+        raise Stop("outside", reason + leads_to("/", names + rest))
 
     here = link.split("/")[:-1]
-    for name in target.split("/"):
+    for at, name in enumerate(names):
         if not os.path.isdir("/".join([folder, *here])):
             raise Stop("dangling", f"{'/'.join(here)} isn't a folder")
         if name == "..":
             if not here:
                 reason = f'a ".." in the target of {link} steps out of the deployment folder'
-                raise Stop("outside", reason)
+                raise Stop("outside", reason + leads_to("", names[at:] + rest))
             here.pop()
         elif name not in ("", "."):
             here.append(name)
             path = "/".join(here)
             if os.path.islink(f"{folder}/{path}"):
-                here = follow(folder, path, hops, [*waiting, link])
+                here = follow(folder, path, hops, [*waiting, link], names[at + 1:] + rest)
             elif not os.path.exists(f"{folder}/{path}"):
                 raise Stop("dangling", f"{path} doesn't exist")
     return here
@@ -85,7 +93,7 @@ def plain_report(folder, links):
     for link in sorted(links, key=lambda link: link.split("/")):
         hops = []
         try:
-            follow(folder, link, hops, [])
+            follow(folder, link, hops, [], [])
         except Stop as stop:
             verdict, reason = stop.args
             report += f"{verdict}: {link}\n{''.join(hops)}  {reason}\n\n"

@@ -47,6 +47,7 @@ assert result == ("""\
 outside: z
   1. z -> ..
   a ".." in the target of z steps out of the deployment folder
+  it leads to ..
 
 FAILED: 1 outside, 0 looping, 0 dangling, 0 unresolved, and 20,000 sound links
 """, 1), result
@@ -62,6 +63,7 @@ expected = """\
 outside: y/out
   1. y/out -> ../..
   a ".." in the target of y/out steps out of the deployment folder
+  it leads to ..
 
 FAILED: 1 outside, 0 looping, 0 dangling, 0 unresolved, and 20,002 sound links
 """, 1

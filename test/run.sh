@@ -41,10 +41,12 @@ outside: config/key
   1. config/key -> top/../secret
   2. config/top -> ..
   a ".." in the target of config/key steps out of the deployment folder
+  it leads to ../secret
 
 outside: hosts
   1. hosts -> /etc/hosts
   an absolute target names a place on the machine, not in what is shipped
+  it leads to /etc/hosts
 
 dangling: lib/libold.so
   1. lib/libold.so -> libold.so.1
@@ -75,10 +77,12 @@ check 1 hidden <<'END'
 outside: .env
   1. .env -> ../env
   a ".." in the target of .env steps out of the deployment folder
+  it leads to ../env
 
 outside: node_modules/.bin/tool
   1. node_modules/.bin/tool -> ../../../tool
   a ".." in the target of node_modules/.bin/tool steps out of the deployment folder
+  it leads to ../tool
 
 FAILED: 2 outside, 0 looping, 0 dangling, 0 unresolved, and 0 sound links
 END
