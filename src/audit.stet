@@ -1,48 +1,101 @@
-// Traces everything in a Tree, and keeps what should stop a release.
+// Traces everything in a Tree, and keeps what should stop a release and what was allowed to leave.
 
 import ./meaning { meaning }
+import ./places { Place, Places, covers }
 import ./tracing { Problem, Trace, max_hops, trace_entry }
 import ./tree { Id, Tree }
 
 // A bad link, or an entry that couldn't be read and so may be one or hold one.
 pub data Finding { id: Id, hops: List<Id>, problem: Problem }
 
-pub data Audit { findings: List<Finding>, sound_links: Size }
+// A link that leaves the folder for one of the places.
+pub data Allowed { id: Id, destination: List<u8> }
 
-// Whether every entry is known, and leads to a file or a folder in 40 hops without ever leaving the
-// root.
-pub spec fn is_self_contained(tree: Tree) -> Bool {
+pub data Audit {
+  findings: List<Finding>,
+  allowed: List<Allowed>,
+  unused: List<Place>,
+  sound_links: Size,
+}
+
+// Whether every entry is known, and in 40 hops leads either to a file or a folder without ever
+// leaving the root, or out of it to a destination that a place covers.
+pub spec fn is_shippable(tree: Tree, given: [Place]) -> Bool {
   every id in 0..tree.entries.size {
-    meaning(tree, id, max_hops).end is :at(_) and meaning(tree, id, max_hops).hops.size <= 40
+    meaning(tree, id, max_hops).hops.size <= 40 and match meaning(tree, id, max_hops).end {
+      :at(_) => true
+      :outside(destination) => is_covered(destination, given)
+      else => false
+    }
   }
 }
 
-pub fn Audit.of(tree: Tree) -> Audit {
-  claim result.passes() == is_self_contained(tree)
+spec fn is_covered(destination: [u8], given: [Place]) -> Bool {
+  any place in given { covers(place, destination) }
+}
 
-  // The findings are exactly the traces that stop short.
+pub fn Audit.of(tree: Tree, given: [Place] = []) -> Audit {
+  claim result.passes() == is_shippable(tree, given)
+
+  // Each trace that stops short is a finding or is allowed, and nothing else is.
   claim every id in 0..tree.entries.size {
     trace_entry(tree, id).ending is :arrives(_)
-      or any finding in result.findings { finding.id == id }
+      or (any finding in result.findings { finding.id == id })
+      or any link in result.allowed { link.id == id }
   }
 
   claim every finding in result.findings {
     trace_entry(tree, finding.id) == Trace { hops: finding.hops, ending: :stops(finding.problem) }
   }
 
+  // A link is allowed exactly when it leaves for a destination that a place covers.
+  claim every link in result.allowed {
+    meaning(tree, link.id, max_hops).end == :outside(link.destination)
+      and is_covered(link.destination, given)
+  }
+
+  claim every finding in result.findings {
+    if finding.problem is :leaves(_, destination) { not is_covered(destination, given) }
+  }
+
+  // The unused places are the given ones that cover no allowed link.
+  claim every place in result.unused { given.has(place) }
+  claim every place in given {
+    result.unused.has(place) == every link in result.allowed { not covers(place, link.destination) }
+  }
+
   // Nothing is reported twice.
   claim every at in 1..result.findings.size { result.findings[at - 1].id < result.findings[at].id }
+  claim every at in 1..result.allowed.size { result.allowed[at - 1].id < result.allowed[at].id }
 
-  var findings = List<Finding>(), sound_links: Size = 0
+  places = Places.of(given)
+  var findings = List<Finding>(), allowed = List<Allowed>(), sound_links: Size = 0
+  var is_used = List.filled(places.all.size, false)
   for id, entry in tree.entries {
     trace = trace_entry(tree, id)
     match trace.ending {
       :arrives(_) => if entry.kind is :link(_) { sound_links += 1 }
-      :stops(problem) => findings.push(Finding { id, hops: trace.hops, problem })
+      :stops(problem) => {
+        if problem is :leaves(_, destination) {
+          covering = places.covering(destination)
+          if not covering.is_empty() {
+            for at in covering { is_used[at] = true }
+            allowed.push(Allowed { id, destination })
+            continue
+          }
+        }
+
+        findings.push(Finding { id, hops: trace.hops, problem })
+      }
     }
   }
 
-  Audit { findings, sound_links }
+  var unused = List<Place>()
+  for at, place in places.all {
+    if not is_used[at] { unused.push(place) }
+  }
+
+  Audit { findings, allowed, unused: unused.sorted(), sound_links }
 }
 
 pub fn Audit.passes(self) -> Bool { @findings.is_empty() }

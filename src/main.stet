@@ -2,37 +2,46 @@ import cli
 import grants
 import io
 import system
-import ./audit { Audit, is_self_contained }
+import ./audit { Audit, is_shippable }
 import ./deployment { Deployment }
 import ./evidence { is_faithful }
+import ./given { read_places }
 import ./report
 import ./survey { survey }
 
 // Shows which symbolic links in a deployment folder loop, dangle or lead outside it. Exits with 0
-// if all are sound, 1 if any is bad or unresolved, and 2 if the check couldn't be made.
-data Options { folder: cli.File }
+// if all are sound or allowed, 1 if any is bad or unresolved, and 2 if the check couldn't be made.
+data Options {
+  folder: cli.File,
+  allow: List<cli.AnyText>,  // let links lead to this place outside, or below it
+}
 
-Options is cli.Cli { folder as "FOLDER" }
+Options is cli.Cli { folder as "FOLDER", allow as "--allow PLACE" }
 
 fn main() -> u8 {
   // Only --help exits with 0 and no survey.
   claim if result == 0 {
-    cli.report returned 0
-      or any survey returned found { is_faithful(found) and is_self_contained(found) }
+    cli.report returned 0 or any survey returned found {
+      is_faithful(found) and any read_places returned given { is_shippable(found, given) }
+    }
   }
 
-  // A sound folder isn't turned away.
+  // A folder of sound and allowed links isn't turned away.
   claim if result != 0 {
     cli.report called
+      or read_places failed _
       or survey failed _
       or report.print failed _
-      or result == 1 and any survey returned found { not is_self_contained(found) }
+      or result == 1 and any survey returned found {
+        any read_places returned given { not is_shippable(found, given) }
+      }
   }
 
   // Unless something failed, the report on that folder was printed.
   claim if result != 2 {
-    cli.report called or any report.print(shown, audit) returned _ {
-      audit == Audit.of(shown) and any survey returned found { identical(found, shown) }
+    cli.report called or any report.print(shown, audit, _) returned _ {
+      (any read_places returned given { audit == Audit.of(shown, given) })
+        and any survey returned found { identical(found, shown) }
     }
   }
 
@@ -40,13 +49,17 @@ fn main() -> u8 {
   claim never uses files except [Deployment]
 
   options = cli.read<Options>("linktrace") catch e { return cli.report(e) }
+  places = read_places(options.allow) catch e {
+    return io.report(2, "linktrace: {system.unquoted_line(report.refusal(e))}")
+  }
+
   tree = survey(grants.readable(options.folder.path())) catch e {
     why = system.unquoted_line(e.message)
     return io.report(2, "linktrace: can't list {options.folder}: {why}")
   }
 
-  audit = Audit.of(tree)
-  report.print(tree, audit) catch e {
+  audit = Audit.of(tree, places)
+  report.print(tree, audit, counts_allowed: not options.allow.is_empty()) catch e {
     return io.report(2, "linktrace: the report is incomplete: {e}")
   }
 

@@ -1,23 +1,30 @@
 // Words an audit for the release engineer.
 
 import io
-import ./audit { Audit, Finding }
+import ./audit { Allowed, Audit, Finding }
+import ./given { NotAPlace }
 import ./tracing { Problem, Verdict, WayOut, max_hops, verdict }
 import ./tree { Gap, Id, Tree, child_path, max_folder_depth, max_path_bytes }
 
-pub fn print(tree: Tree, audit: Audit) fails io.Error {
+pub fn print(tree: Tree, audit: Audit, counts_allowed: Bool) fails io.Error {
   claim if fails { io.with_stdout failed _ }
 
-  // No finding is left out.
+  // No allowed link, unused place or finding is left out.
   claim if succeeds {
     io.printed()
-      == audit.findings.flat_map(finding => "{describe(tree, finding)}\n".bytes)
-        + summary(audit).bytes
+      == audit.allowed.flat_map(link => allowed_line(tree, link).bytes)
+        + audit.unused.flat_map(place => unused_line(place).bytes)
+        + separator(audit).bytes
+        + audit.findings.flat_map(finding => "{describe(tree, finding)}\n".bytes)
+        + summary(audit, counts_allowed).bytes
   }
 
   io.with_stdout(add => {
+    for link in audit.allowed { add(allowed_line(tree, link)) }
+    for place in audit.unused { add(unused_line(place)) }
+    add(separator(audit))
     for finding in audit.findings { add("{describe(tree, finding)}\n") }
-    add(summary(audit))
+    add(summary(audit, counts_allowed))
   })
 }
 
@@ -36,16 +43,32 @@ pub fn describe(tree: Tree, finding: Finding) -> Text {
   text + "  {reason(tree, finding.problem)}\n"
 }
 
-pub fn summary(audit: Audit) -> Text {
+pub fn summary(audit: Audit, counts_allowed: Bool = false) -> Text {
   sound = audit.sound_links.with_noun("sound link", "sound links")
-  if audit.passes() { return "passed: {sound}\n" }
+  allowed = if counts_allowed { ", {audit.allowed.size.with_commas()} allowed" } else { "" }
+  if audit.passes() { return "passed: {sound}{allowed}\n" }
 
   counts = Verdict.all.map(each_verdict => {
     count = audit.findings.count(finding => verdict(finding.problem) == each_verdict)
     "{count.with_commas()} {each_verdict}"
   })
 
-  "FAILED: {counts.join(", ")}, and {sound}\n"
+  "FAILED: {counts.join(", ")}{allowed}, and {sound}\n"
+}
+
+pub fn refusal(bad: NotAPlace) -> Text {
+  rule = `it has to begin with "/" or a run of "..", and go on with names other than ".."`
+  "{shown(bad.written)} isn't a place: {rule}"
+}
+
+fn allowed_line(tree: Tree, link: Allowed) -> Text {
+  "allowed: {shown_path(tree, link.id)} leads to {shown(link.destination)}\n"
+}
+
+fn unused_line(place: [u8]) -> Text { "unused: {shown(place)}\n" }
+
+fn separator(audit: Audit) -> Text {
+  if audit.allowed.is_empty() and audit.unused.is_empty() { "" } else { "\n" }
 }
 
 fn heading(tree: Tree, finding: Finding) -> Text {

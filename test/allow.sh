@@ -1,0 +1,101 @@
+#!/bin/sh
+# Runs the built program with allowed places, and compares its whole output and its exit code.
+set -eu
+
+# Usage: check EXIT_CODE ARGUMENT... < EXPECTED_OUTPUT
+check() {
+  expected_code=$1
+  shift
+  code=0
+  "$PROGRAM" "$@" > output 2> errors < /dev/null || code=$?
+  cat errors
+  diff -u - output
+  test "$code" = "$expected_code"
+}
+
+# Usage: check_refused TEXT_IN_MESSAGE ARGUMENT...
+check_refused() {
+  message=$1
+  shift
+  check 2 "$@" < /dev/null
+  grep -qF -e "$message" errors
+}
+
+mkdir -p plain release/bin release/config
+echo x > plain/app
+
+check 0 plain --allow /opt//python/. --allow ./../../shared/ --allow ../../shared \
+  --allow '../my data' <<'END'
+unused: ../../shared
+unused: "../my data"
+unused: /opt/python
+
+passed: 0 sound links, 0 allowed
+END
+
+check_refused "../.. isn't a place" plain --allow ../shared --allow ../..
+for place in / shared ../a/../b ./shared/ -x; do
+  check_refused "linktrace: $place isn't a place" plain --allow "$place"
+done
+check_refused "\"\" isn't a place" plain --allow ''
+
+ln -s python3 release/bin/python
+ln -s /opt/python/bin/python3 release/bin/python3
+ln -s top/../../shared//key release/config/key
+ln -s .. release/config/top
+ln -s log/./app.log release/latest
+ln -s ../../shared/log/ release/log
+check 0 release --allow /opt/python --allow ../../shared --allow ../../shared/log <<'END'
+allowed: bin/python leads to /opt/python/bin/python3
+allowed: bin/python3 leads to /opt/python/bin/python3
+allowed: config/key leads to ../../shared/key
+allowed: latest leads to ../../shared/log/app.log
+allowed: log leads to ../../shared/log
+
+passed: 1 sound link, 5 allowed
+END
+
+rm release/bin/python release/bin/python3
+ln -s nothing release/gone
+ln -s ../../shared/log-old release/old
+ln -s log/../key release/up
+check 1 release --allow ../../shared/log --allow /opt/python <<'END'
+allowed: latest leads to ../../shared/log/app.log
+allowed: log leads to ../../shared/log
+unused: /opt/python
+
+outside: config/key
+  1. config/key -> top/../../shared//key
+  2. config/top -> ..
+  a ".." in the target of config/key steps out of the deployment folder
+  it leads to ../../shared/key
+
+dangling: gone
+  1. gone -> nothing
+  nothing doesn't exist
+
+outside: old
+  1. old -> ../../shared/log-old
+  a ".." in the target of old steps out of the deployment folder
+  it leads to ../../shared/log-old
+
+outside: up
+  1. up -> log/../key
+  2. log -> ../../shared/log/
+  a ".." in the target of log steps out of the deployment folder
+  it leads to ../../shared/log/../key
+
+FAILED: 3 outside, 0 looping, 1 dangling, 0 unresolved, 2 allowed, and 1 sound link
+END
+
+# A place needn't be UTF-8, and may hold the character that stands for such a byte in an argument.
+latin=$(printf '/caf\351')
+stand_in=$(printf '/caf\364\217\273\251')
+mkdir bytes
+ln -s "$latin/a" "bytes/$(printf 'two\nlines')"
+check 0 bytes --allow "$latin" --allow "$stand_in" <<'END'
+allowed: "two\x0alines" leads to "/caf\xe9/a"
+unused: "/caf\xf4\x8f\xbb\xa9"
+
+passed: 0 sound links, 1 allowed
+END
