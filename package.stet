@@ -5,4 +5,4 @@ foreign src/deployment sandboxed
 // All that this program may access.
 limits src/main.stet
   may run nothing
-  may read $1
+  may read $1, each $--allow-from

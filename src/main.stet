@@ -5,7 +5,7 @@ import system
 import ./audit { Audit, is_shippable }
 import ./deployment { Deployment }
 import ./evidence { is_faithful }
-import ./given { read_places }
+import ./given { NotAPlace, read_places }
 import ./report
 import ./survey { survey }
 
@@ -13,10 +13,13 @@ import ./survey { survey }
 // if all are sound or allowed, 1 if any is bad or unresolved, and 2 if the check couldn't be made.
 data Options {
   folder: cli.File,
-  allow: List<cli.AnyText>,  // let links lead to this place outside, or below it
+  allow: List<cli.AnyText>,    // let links lead to this place outside, or below it
+  allow_from: List<cli.File>,  // allow the place on each line of this file
 }
 
-Options is cli.Cli { folder as "FOLDER", allow as "--allow PLACE" }
+Options is cli.Cli {
+  folder as "FOLDER", allow as "--allow PLACE", allow_from as "--allow-from FILE"
+}
 
 fn main() -> u8 {
   // Only --help exits with 0 and no survey.
@@ -46,11 +49,14 @@ fn main() -> u8 {
   }
 
   claim never uses Deployment except [survey]
-  claim never uses files except [Deployment]
+  claim never uses files except [Deployment, read_places]
 
   options = cli.read<Options>("linktrace") catch e { return cli.report(e) }
-  places = read_places(options.allow) catch e {
-    return io.report(2, "linktrace: {system.unquoted_line(report.refusal(e))}")
+  places = read_places(options.allow, options.allow_from) catch e {
+    return match e {
+      NotAPlace(bad) => io.report(2, "linktrace: {system.unquoted_line(report.refusal(bad))}")
+      io.Error(error) => io.report(2, "linktrace: can't read {error}")
+    }
   }
 
   tree = survey(grants.readable(options.folder.path())) catch e {
@@ -59,7 +65,8 @@ fn main() -> u8 {
   }
 
   audit = Audit.of(tree, places)
-  report.print(tree, audit, counts_allowed: not options.allow.is_empty()) catch e {
+  counts_allowed = not options.allow.is_empty() or not options.allow_from.is_empty()
+  report.print(tree, audit, counts_allowed) catch e {
     return io.report(2, "linktrace: the report is incomplete: {e}")
   }
 

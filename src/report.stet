@@ -58,7 +58,8 @@ pub fn summary(audit: Audit, counts_allowed: Bool = false) -> Text {
 
 pub fn refusal(bad: NotAPlace) -> Text {
   rule = `it has to begin with "/" or a run of "..", and go on with names other than ".."`
-  "{shown(bad.written)} isn't a place: {rule}"
+  line = if bad.line is some(at) { "{shown(at.file)}, line {at.number}: " } else { "" }
+  "{line}{shown(bad.written)} isn't a place: {rule}"
 }
 
 fn allowed_line(tree: Tree, link: Allowed) -> Text {

@@ -99,3 +99,47 @@ unused: "/caf\xf4\x8f\xbb\xa9"
 
 passed: 0 sound links, 1 allowed
 END
+
+# Places in files.
+mkdir more
+printf '# Kept between releases\r\n../../shared\r\n\r\n/opt/python #3\r\n' > places.txt
+printf '../../shared/\n/var/log' > more/places.txt
+check 0 --allow-from places.txt --allow /etc/ssl --allow-from more/places.txt plain <<'END'
+unused: ../../shared
+unused: /etc/ssl
+unused: "/opt/python #3"
+unused: /var/log
+
+passed: 0 sound links, 0 allowed
+END
+
+printf '# Nothing yet\n\n' > places.txt
+echo 'passed: 0 sound links, 0 allowed' | check 0 plain --allow-from places.txt
+
+printf '# Places\n../shared\n\n/opt/../etc\n' > places.txt
+check_refused "places.txt, line 4: /opt/../etc isn't a place" plain --allow-from places.txt
+check_refused missing.txt plain --allow-from missing.txt
+check_refused more plain --allow-from more
+
+# FILE may be anywhere, under any name, and may be a link, even in the folder, or a pipe.
+printf '/caf\351\n' > "more$latin"
+ln -s "more$latin" linked.txt
+cp linked.txt bytes/places.txt
+cat > expected <<'END'
+allowed: "two\x0alines" leads to "/caf\xe9/a"
+
+passed: 0 sound links, 1 allowed
+END
+for file in "more$latin" "$PWD/linked.txt" bytes/places.txt; do
+  check 0 bytes --allow-from="$file" < expected
+done
+cat linked.txt | "$PROGRAM" bytes --allow-from /dev/stdin | diff -u expected -
+
+ln -s ../more/places.txt plain/places.txt
+check 0 plain --allow ../more --allow-from plain/places.txt <<'END'
+allowed: places.txt leads to ../more/places.txt
+unused: ../../shared
+unused: /var/log
+
+passed: 0 sound links, 1 allowed
+END
