@@ -16,7 +16,7 @@ pub fn deployment_of(lines: [Text]) -> FakeDeployment {
 }
 
 pub fn tree_of(lines: [Text]) -> Tree {
-  with Deployment = deployment_of(lines) { survey(grants.readable("release")) }
+  with Deployment = deployment_of(lines) { survey() }
 }
 
 fn parse_item(line: Str) -> Item {

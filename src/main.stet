@@ -1,4 +1,5 @@
 import cli
+import glue
 import grants
 import io
 import system
@@ -32,6 +33,7 @@ fn main() -> u8 {
   // A folder of sound and allowed links isn't turned away.
   claim if result != 0 {
     cli.report called
+      or Deployment.enter failed _
       or read_places failed _
       or survey failed _
       or report.print failed _
@@ -48,10 +50,21 @@ fn main() -> u8 {
     }
   }
 
-  claim never uses Deployment except [survey]
+  // It looks the folder's name up just once, before it reads anything, even a FILE that could keep
+  // it waiting. So all of the answers are about the folder that the run began with.
+  claim Deployment.enter.calls.size <= 1
+  claim before Deployment.list(_) { Deployment.enter returned _ }
+  claim before Deployment.read_link(_, _) { Deployment.enter returned _ }
+  claim before read_places(_, _) { Deployment.enter returned _ }
+
+  claim never uses Deployment except [Deployment.enter, survey]
   claim never uses files except [Deployment, read_places]
 
   options = cli.read<Options>("linktrace") catch e { return cli.report(e) }
+  Deployment.enter(grants.readable(options.folder.path())) catch e {
+    return report_unlisted(options.folder, e)
+  }
+
   places = read_places(options.allow, options.allow_from) catch e {
     return match e {
       NotAPlace(bad) => io.report(2, "linktrace: {system.unquoted_line(report.refusal(bad))}")
@@ -59,11 +72,7 @@ fn main() -> u8 {
     }
   }
 
-  tree = survey(grants.readable(options.folder.path())) catch e {
-    why = system.unquoted_line(e.message)
-    return io.report(2, "linktrace: can't list {options.folder}: {why}")
-  }
-
+  tree = survey() catch e { return report_unlisted(options.folder, e) }
   audit = Audit.of(tree, places)
   counts_allowed = not options.allow.is_empty() or not options.allow_from.is_empty()
   report.print(tree, audit, counts_allowed) catch e {
@@ -71,4 +80,8 @@ fn main() -> u8 {
   }
 
   if audit.passes() { 0 } else { 1 }
+}
+
+fn report_unlisted(folder: cli.File, error: glue.LibraryError) -> u8 {
+  io.report(2, "linktrace: can't list {folder}: {system.unquoted_line(error.message)}")
 }

@@ -2,7 +2,6 @@
 
 part proofs/survey
 
-import grants
 import ./deployment { Deployment, Listed }
 import ./evidence { depth_of, has_contents, is_faithful, lists, was_listed, was_read }
 import ./tree { Gap, Id, Kind, Tree, child_path, max_folder_depth, max_path_bytes, root }
@@ -10,18 +9,13 @@ import ./tree { Gap, Id, Kind, Tree, child_path, max_folder_depth, max_path_byte
 // The extra byte tells the longest allowed target from one that was cut short.
 const buffer_size = max_path_bytes + 1
 
-// Fails if the folder itself can't be listed. Trouble below it becomes an unknown entry.
-pub fn survey(folder: grants.Readable) -> Tree {
+// Reads the folder that has been entered, and fails if that can't be listed. Trouble below it
+// becomes an unknown entry.
+pub fn survey() -> Tree {
   claim if succeeds { is_faithful(result) }
   claim if fails {
-    Deployment.enter failed _ or any Deployment.list(path) failed _ { path.size == 0 }
+    any Deployment.list(path) failed _ { path.size == 0 }
   }
-
-  // It looks the folder's name up just once, before it reads anything. So all of the answers are
-  // about one folder.
-  claim Deployment.enter.calls.size <= 1
-  claim before Deployment.list(_) { Deployment.enter returned _ }
-  claim before Deployment.read_link(_, _) { Deployment.enter returned _ }
 
   // It keeps to the limits.
   claim before Deployment.list(path) { path.size <= 2048 and depth_of(path) <= 256 }
@@ -31,7 +25,6 @@ pub fn survey(folder: grants.Readable) -> Tree {
   claim before Deployment.list(path) { path.size == 0 or was_listed(path, :folder) }
   claim before Deployment.read_link(path, _) { was_listed(path, :link) }
 
-  Deployment.enter(folder)
   var tree = Tree.new()
   add_contents(edit tree, root, Deployment.list(""), depth: 1)
   tree

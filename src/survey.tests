@@ -17,7 +17,7 @@ test "entries are in order of path, whatever order they're listed in" {
 }
 
 test "a linked directory isn't entered" with Deployment = deployment_of(["up -> ..", "lib/"]) {
-  _ = survey(grants.readable("release"))
+  _ = survey()
   expect Deployment.list.calls.map(call => call.args.path.utf8_lossy()) == ["", "lib"]
 }
 

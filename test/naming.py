@@ -104,3 +104,16 @@ for name, step, change in cases:
         wrong.append((name[-40:], step, change.__name__))
     put_back(step)
 assert not wrong, f"{len(wrong)} of {len(cases)} reports are wrong: {wrong}"
+
+# A FILE may keep the run waiting, as a pipe does, and the name may change meanwhile.
+os.mkfifo("pipe")
+for change in [take_away, replace_with_folder, replace_with_link]:
+    command = [os.environ["PROGRAM"], "site/current", "--allow-from", "pipe"]
+    run = subprocess.Popen(command, stdout=subprocess.PIPE, text=True)
+    with open("pipe", "w") as pipe:
+        change("site/current")
+        pipe.write("# No places\n")
+    report = run.communicate()[0]
+    assert report == expected[0].replace(", and", ", 0 allowed, and"), (change.__name__, report)
+    assert run.returncode == 1
+    put_back("site/current")
