@@ -143,3 +143,16 @@ unused: /var/log
 
 passed: 0 sound links, 1 allowed
 END
+
+# What's in a place isn't looked at, so neither a loop nor a way on from there is noticed.
+mkdir -p site/release site/shared
+ln -s loop site/shared/loop
+ln -s /etc site/shared/on
+for name in gone loop on; do ln -s "../shared/$name" site/release; done
+check 0 site/release --allow ../shared <<'END'
+allowed: gone leads to ../shared/gone
+allowed: loop leads to ../shared/loop
+allowed: on leads to ../shared/on
+
+passed: 0 sound links, 3 allowed
+END

@@ -3,7 +3,8 @@
 
 openat2 with RESOLVE_BENEATH refuses an absolute target and any step out of the starting folder,
 so the kernel is an independent judge of every verdict. It doesn't say which links it followed, so
-the rest of the report is compared with a plain walk of the same disk.
+the rest of the report is compared with a plain walk of the same disk. Each folder is then checked
+again with some places allowed.
 """
 import collections
 import ctypes
@@ -18,6 +19,7 @@ SYS_OPENAT2 = 437
 RESOLVE_BENEATH = 0x08
 NAMES = ["a", "b", ".c", "..."]  # With so few, targets often exist and often meet.
 chain_lengths = collections.Counter()
+place_lines = collections.Counter()
 libc = ctypes.CDLL(None, use_errno=True)
 
 # ELOOP can also mean more than 40 hops, but no link in these folders takes that many.
@@ -88,24 +90,42 @@ def follow(folder, link, hops, waiting, rest):
     return here
 
 
-def plain_report(folder, links):
+def covers(place, destination):
+    own, names = place.split("/"), destination.split("/")
+    return names[:len(own)] == own and ".." not in names[len(own):]
+
+
+def plain_report(folder, links, places=None):
     report, counts = "", dict.fromkeys(["outside", "looping", "dangling", "unresolved"], 0)
+    allowed = {}
     for link in sorted(links, key=lambda link: link.split("/")):
         hops = []
         try:
             follow(folder, link, hops, [], [])
         except Stop as stop:
             verdict, reason = stop.args
+            destination = reason.partition("it leads to ")[2]
+            if any(covers(place, destination) for place in places or []):
+                allowed[link] = destination
+                continue
             report += f"{verdict}: {link}\n{''.join(hops)}  {reason}\n\n"
             counts[verdict] += 1
-            chain_lengths[len(hops)] += 1
+            if places is None:
+                chain_lengths[len(hops)] += 1
 
-    sound = len(links) - sum(counts.values())
+    top = "".join(f"allowed: {link} leads to {to}\n" for link, to in allowed.items())
+    for place in sorted(set(places or [])):
+        if not any(covers(place, destination) for destination in allowed.values()):
+            top += f"unused: {place}\n"
+    top += "\n" if top else ""
+
+    sound = len(links) - sum(counts.values()) - len(allowed)
     sound_links = f"{sound} sound link{'' if sound == 1 else 's'}"
+    allowed_count = "" if places is None else f", {len(allowed)} allowed"
     if not report:
-        return f"passed: {sound_links}\n"
+        return f"{top}passed: {sound_links}{allowed_count}\n"
     totals = ", ".join(f"{count} {verdict}" for verdict, count in counts.items())
-    return f"{report}FAILED: {totals}, and {sound_links}\n"
+    return f"{top}{report}FAILED: {totals}{allowed_count}, and {sound_links}\n"
 
 
 def random_target(rng):
@@ -131,6 +151,38 @@ def fill(rng, folder, depth):
     return links
 
 
+def random_place(rng):
+    start = rng.choice(["/", "../", "../", "../", "../../"])
+    return start + "/".join(rng.choices(NAMES, k=rng.choice([1, 1, 2])))
+
+
+def compare_with_places(seed, folder, links, verdicts, report):
+    rng = random.Random(f"places {seed}")
+    places = [random_place(rng) for _ in range(rng.randint(1, 6))]
+
+    # Those seldom cover a link, so add the first few names of some real destinations.
+    for destination in re.findall(r"leads to (.*)", report):
+        names = destination.split("/")
+        place = "/".join(names[:rng.randint(min(2, len(names)), len(names))])
+        if re.fullmatch(r"(/|(\.\./)+)((a|b|\.c|\.\.\.)(/|$))+", place):
+            places.append(place)
+
+    command = [os.environ["PROGRAM"], folder, *(f"--allow={place}" for place in places)]
+    run = subprocess.run(command, capture_output=True, text=True)
+    plain = plain_report(folder, links, places)
+    assert run.stdout == plain, f"seed {seed}: expected\n{plain}\nand the report is\n{run.stdout}"
+
+    # Whatever the rules say, a link that's let through has to really end up in one of the places.
+    allowed = re.findall(r"^allowed: (\S*)", run.stdout, re.MULTILINE)
+    real_places = tuple(os.path.realpath(os.path.join(folder, place)) + "/" for place in places)
+    for link in allowed:
+        assert verdicts[link] == "outside", (seed, link)
+        assert (os.path.realpath(f"{folder}/{link}") + "/").startswith(real_places), (seed, link)
+    passes = all(verdicts[link] == "sound" or link in allowed for link in links)
+    assert run.returncode == (0 if passes else 1), f"seed {seed}: exit code {run.returncode}"
+    place_lines.update(re.findall(r"^(allowed|unused):", run.stdout, re.MULTILINE))
+
+
 def compare(seed):
     """Returns the kernel's verdicts on one folder, having checked that the program agrees."""
     folder = f"release{seed}"
@@ -147,6 +199,7 @@ def compare(seed):
     assert run.returncode == (1 if bad else 0), f"seed {seed}: exit code {run.returncode}"
     plain = plain_report(folder, links)
     assert run.stdout == plain, f"seed {seed}: expected\n{plain}\nand the report is\n{run.stdout}"
+    compare_with_places(seed, folder, links, expected, plain)
     return expected.values()
 
 
@@ -156,6 +209,7 @@ if open_beneath(os.open(".", os.O_PATH), ".") in (errno.ENOSYS, errno.EPERM):
     sys.exit(0)
 
 seen = collections.Counter(verdict for seed in range(500) for verdict in compare(seed))
-print(dict(seen), dict(chain_lengths))
+print(dict(seen), dict(chain_lengths), dict(place_lines))
 assert all(seen[verdict] >= 500 for verdict in ["sound", *VERDICTS.values()]), seen
 assert sum(count for hops, count in chain_lengths.items() if hops > 2) >= 500, chain_lengths
+assert place_lines["allowed"] >= 200 and place_lines["unused"] >= 200, place_lines

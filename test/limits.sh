@@ -2,10 +2,10 @@
 # Runs the built program on real folders that are unreadable, too deep, or as costly as can be.
 set -eu
 
-# Usage: check EXIT_CODE FOLDER LAST_LINE
+# Usage: check EXIT_CODE FOLDER LAST_LINE [OPTION]
 check() {
   code=0
-  "$PROGRAM" "$2" > output || code=$?
+  "$PROGRAM" "$2" ${4:+"$4"} > output || code=$?
   test "$code" = "$1"
   test "$(tail -n 1 output)" = "$3"
 }
@@ -61,3 +61,26 @@ for link in range(1000):
 END
 check 0 wide 'passed: 100,000 sound links'
 check 0 costly 'passed: 1,039 sound links'
+
+# In "leaving", 100,000 links use half of 10,000 places. In "farthest", one link has the longest
+# destination that there can be, of 40 targets, and thousands of places lie one inside another.
+python3 - <<'END'
+import os
+
+for package in range(1000):
+    os.makedirs(f"leaving/{package}")
+    for link in range(100):
+        os.symlink(f"../../shared/{(package * 100 + link) % 5000}/a", f"leaving/{package}/{link}")
+with open("leaving.txt", "w") as places:
+    places.writelines(f"../shared/{number}\n" for number in range(10_000))
+
+os.mkdir("farthest")
+for hop in range(40):
+    os.symlink((f"{hop + 1:02}" if hop < 39 else "..") + "/a" * 1023, f"farthest/{hop:02}")
+with open("farthest.txt", "w") as places:
+    places.writelines(f"..{'/a' * depth}\n" for depth in range(1, 2001))
+END
+check 0 leaving 'passed: 0 sound links, 100,000 allowed' --allow-from=leaving.txt
+test "$(grep -c '^unused: ' output)" = 5000
+check 0 farthest 'passed: 0 sound links, 40 allowed' --allow-from=farthest.txt
+test "$(head -n 1 output)" = "allowed: 00 leads to ..$(printf '/a%.0s' $(seq 40920))"
