@@ -18,16 +18,23 @@ pub data Audit {
   sound_links: Size,
 }
 
-// Whether every entry is known, and in 40 hops leads either to a file or a folder without ever
-// leaving the root, or out of it to a destination that a place covers.
 pub spec fn is_shippable(tree: Tree, given: [Place]) -> Bool {
-  every id in 0..tree.entries.size {
-    meaning(tree, id, max_hops).hops.size <= 40 and match meaning(tree, id, max_hops).end {
-      :at(_) => true
-      :outside(destination) => is_covered(destination, given)
-      else => false
-    }
+  every id in 0..tree.entries.size { may_ship(tree, id, given) }
+}
+
+// Whether an entry is known, and in 40 hops leads either to a file or a folder without ever leaving
+// the root, or out of it to a destination that a place covers.
+spec fn may_ship(tree: Tree, id: Int, given: [Place]) -> Bool {
+  outcome = meaning(tree, id, max_hops)
+  outcome.hops.size <= 40 and match outcome.end {
+    :at(_) => true
+    :outside(destination) => is_covered(destination, given)
+    else => false
   }
+}
+
+spec fn is_used(place: [u8], allowed: [Allowed]) -> Bool {
+  any link in allowed { covers(place, link.destination) }
 }
 
 spec fn is_covered(destination: [u8], given: [Place]) -> Bool {
@@ -59,10 +66,8 @@ pub fn Audit.of(tree: Tree, given: [Place] = []) -> Audit {
   }
 
   // The unused places are the given ones that cover no allowed link.
-  claim every place in result.unused { given.has(place) }
-  claim every place in given {
-    result.unused.has(place) == every link in result.allowed { not covers(place, link.destination) }
-  }
+  claim every place in result.unused { given.has(place) and not is_used(place, result.allowed) }
+  claim every place in given { is_used(place, result.allowed) or result.unused.has(place) }
 
   // Nothing is reported twice.
   claim every at in 1..result.findings.size { result.findings[at - 1].id < result.findings[at].id }
@@ -70,32 +75,46 @@ pub fn Audit.of(tree: Tree, given: [Place] = []) -> Audit {
 
   places = Places.of(given)
   var findings = List<Finding>(), allowed = List<Allowed>(), sound_links: Size = 0
-  var is_used = List.filled(places.all.size, false)
   for id, entry in tree.entries {
+    invariant findings.is_empty() == every done in 0..id { may_ship(tree, done, given) }
+
     trace = trace_entry(tree, id)
     match trace.ending {
       :arrives(_) => if entry.kind is :link(_) { sound_links += 1 }
-      :stops(problem) => {
-        if problem is :leaves(_, destination) {
-          covering = places.covering(destination)
-          if not covering.is_empty() {
-            for at in covering { is_used[at] = true }
-            allowed.push(Allowed { id, destination })
-            continue
-          }
-        }
-
-        findings.push(Finding { id, hops: trace.hops, problem })
-      }
+      :stops(:leaves(_, destination)) if allows(places, destination) =>
+        allowed.push(Allowed { id, destination })
+      :stops(problem) => findings.push(Finding { id, hops: trace.hops, problem })
     }
+  }
+
+  unused = unused_places(places, allowed)
+  Audit { findings, allowed, unused, sound_links }
+}
+
+fn allows(places: Places, destination: [u8]) -> Bool {
+  claim result == is_covered(destination, places.all)
+
+  not places.covering(destination).is_empty()
+}
+
+// Returns them in byte order.
+fn unused_places(places: Places, allowed: [Allowed]) -> List<Place> {
+  claim every place in result { places.all.has(place) and not is_used(place, allowed) }
+  claim every place in places.all { is_used(place, allowed) or result.has(place) }
+
+  var used = Set<Size>()
+  for done, link in allowed {
+    invariant every at, place in places.all { used.has(at) == is_used(place, allowed[..done]) }
+
+    used.extend(places.covering(link.destination))
   }
 
   var unused = List<Place>()
   for at, place in places.all {
-    if not is_used[at] { unused.push(place) }
+    if not used.has(at) { unused.push(place) }
   }
 
-  Audit { findings, allowed, unused: unused.sorted(), sound_links }
+  unused.sorted()
 }
 
 pub fn Audit.passes(self) -> Bool { @findings.is_empty() }

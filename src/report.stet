@@ -3,6 +3,7 @@
 import io
 import ./audit { Allowed, Audit, Finding }
 import ./given { NotAPlace }
+import ./places { Place }
 import ./tracing { Problem, Verdict, WayOut, max_hops, verdict }
 import ./tree { Gap, Id, Tree, child_path, max_folder_depth, max_path_bytes }
 
@@ -19,13 +20,37 @@ pub fn print(tree: Tree, audit: Audit, counts_allowed: Bool) fails io.Error {
         + summary(audit, counts_allowed).bytes
   }
 
-  io.with_stdout(add => {
-    for link in audit.allowed { add(allowed_line(tree, link)) }
-    for place in audit.unused { add(unused_line(place)) }
-    add(separator(audit))
-    for finding in audit.findings { add("{describe(tree, finding)}\n") }
-    add(summary(audit, counts_allowed))
-  })
+  print_allowed(tree, audit.allowed)
+  print_unused(audit.unused)
+  io.with_stdout(add => add(separator(audit)))
+  print_findings(tree, audit.findings)
+  io.with_stdout(add => add(summary(audit, counts_allowed)))
+}
+
+// Each list has a function of its own, since the proof only follows a loop that's the first to
+// print.
+fn print_allowed(tree: Tree, allowed: [Allowed]) fails io.Error {
+  claim if succeeds {
+    io.printed() == allowed.flat_map(link => allowed_line(tree, link).bytes)
+  }
+
+  io.with_stdout(add => for link in allowed { add(allowed_line(tree, link)) })
+}
+
+fn print_unused(unused: [Place]) fails io.Error {
+  claim if succeeds {
+    io.printed() == unused.flat_map(place => unused_line(place).bytes)
+  }
+
+  io.with_stdout(add => for place in unused { add(unused_line(place)) })
+}
+
+fn print_findings(tree: Tree, findings: [Finding]) fails io.Error {
+  claim if succeeds {
+    io.printed() == findings.flat_map(finding => "{describe(tree, finding)}\n".bytes)
+  }
+
+  io.with_stdout(add => for finding in findings { add("{describe(tree, finding)}\n") })
 }
 
 // Returns the verdict, a line for each hop and then the reason, each ending in a newline.
