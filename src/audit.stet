@@ -58,6 +58,7 @@ pub fn Audit.of(tree: Tree, given: [Place] = []) -> Audit {
   // A link is allowed exactly when it leaves for a destination that a place covers.
   claim every link in result.allowed {
     meaning(tree, link.id, max_hops).end == :outside(link.destination)
+      and trace_entry(tree, link.id).ending is :stops(:leaves(_, _))
       and is_covered(link.destination, given)
   }
 

@@ -3,13 +3,37 @@
 import cli
 import io
 import system
+import ./meaning { spelling }
 import ./places { Place, parse_place }
 
 // `line` is none for a place that was an argument.
 pub data NotAPlace { written: List<u8>, line: Line? = none }
 pub data Line { file: List<u8>, number: Int }
 
+// Whether one of a file's lines gives this place.
+spec fn has_line_for(contents: [u8], place: [u8]) -> Bool {
+  any line in contents.parts('\n') {
+    line.size > 0
+      and line[0] != '#'
+      and place == spelling(if line[line.size - 1] == '\r' { line[..line.size - 1] } else { line })
+  }
+}
+
 pub fn read_places(arguments: [cli.AnyText], files: [cli.File]) -> List<Place> {
+  // No place is made up, or widened.
+  claim if succeeds {
+    every place in result {
+      (any argument in arguments { place == spelling(system.raw_name_bytes(argument.text())) })
+        or any io.read(_, _) returned contents { has_line_for(contents, place) }
+    }
+  }
+
+  // It only reads the files, and never looks at a place.
+  claim never uses files except [io.read]
+  claim before io.read(path, _) {
+    any file in files { path == file.path() }
+  }
+
   var places = List<Place>()
   for argument in arguments {
     written = system.raw_name_bytes(argument.text())
@@ -24,6 +48,10 @@ pub fn read_places(arguments: [cli.AnyText], files: [cli.File]) -> List<Place> {
 }
 
 fn parse_lines(file: [u8], contents: [u8]) -> List<Place> {
+  claim if succeeds {
+    every place in result { has_line_for(contents, place) }
+  }
+
   var places = List<Place>()
   for at, line in contents.split('\n').list() {
     written = line.strip_suffix("\r") else line
