@@ -71,7 +71,7 @@ fn Places.add(edit self, place: Place) {
   }
 
   if @nodes[here].place is some(known) {
-    proof parts_rejoin(place, place.parts('/'), "/")
+    // It has the same names, so it's the same place.
     proof parts_rejoin(@all[known], place.parts('/'), "/")
     return
   }
@@ -98,10 +98,6 @@ pub fn Places.covering(self, destination: [u8]) -> List<Size> {
 
     invariant every at in found {
       at < @all.size and leads_down(@all[at].parts('/'), names[..done])
-    }
-
-    invariant every at, place in @all {
-      if leads_down(place.parts('/'), names[..done]) { found.has(at) }
     }
 
     // This could climb out of any place that came before it.

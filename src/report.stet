@@ -27,8 +27,7 @@ pub fn print(tree: Tree, audit: Audit, counts_allowed: Bool) fails io.Error {
   io.with_stdout(add => add(summary(audit, counts_allowed)))
 }
 
-// Each list has a function of its own, since the proof only follows a loop that's the first to
-// print.
+// Each list has a function of its own, which lets the prover follow its loop.
 fn print_allowed(tree: Tree, allowed: [Allowed]) fails io.Error {
   claim if succeeds {
     io.printed() == allowed.flat_map(link => allowed_line(tree, link).bytes)
