@@ -2,6 +2,7 @@
 
 `linktrace FOLDER` follows every symbolic link in a deployment folder, one hop at a time, and shows
 the ones that loop, dangle or lead outside. It fails if there are any, so a release script can stop.
+Places outside that a release is meant to use can be allowed.
 
 It's for Linux, and building it needs a C compiler. Keep `out/linktrace.foreign` beside the program.
 
@@ -23,14 +24,44 @@ Here a link seems to stay in `config`, but gets out through a linked directory:
 
 | Verdict | Meaning |
 |-|-|
-| outside | A `..` steps above the folder, or a target is absolute. Tracing stops there. |
+| outside | A `..` steps above the folder, or a target is absolute. Tracing stops there, so it's outside even if it would come back, unless it's allowed. |
 | looping | Resolving a link needs that same link's answer. Merely using a link twice is fine. |
 | dangling | A name doesn't exist, or a file is used as a folder. |
 | unresolved | It takes over 40 hops (Linux's own limit), a target or the path of a link or folder below FOLDER is over 2,048 bytes, a folder is over 256 deep, or something can't be read. |
 
-It exits with 0 if every link is sound, 1 if anything is reported, and 2 if the folder can't be
-listed, the command line is wrong or the report can't be written. If it writes to a pipe whose
-reader has gone, it ends by SIGPIPE instead (141 in a shell).
+It exits with 0 if every link is sound or allowed, and 1 if anything gets one of those verdicts. It
+exits with 2 if the folder can't be listed, the command line or a place is wrong, a FILE can't be
+read or the report can't be written. If it writes to a pipe whose reader has gone, it ends by
+SIGPIPE instead (141 in a shell).
+
+## Allowing places outside
+A link's *destination* is what's left to follow when tracing stops: the absolute target, or the
+target from the `..` that steps out, and then the rest of each target that was waiting on it. `.`
+and empty names are dropped, and nothing is canceled. A relative destination starts from FOLDER.
+
+    $ out/linktrace tmp/release --allow ../secret --allow /opt/python
+    allowed: config/key leads to ../secret
+    unused: /opt/python
+
+    passed: 1 sound link, 1 allowed
+
+- `--allow PLACE` gives one place. `--allow-from FILE` gives one on each line, exactly as written,
+  less a final carriage return, and skips empty lines and those that begin with `#`. Both may be
+  repeated and mixed.
+- Once its `.` and empty names are dropped, a place begins with `/` or a run of `..`, and goes on
+  with one or more names, none of them `..`. So `/`, `../..`, `shared` and `../a/../b` are refused.
+- A link that would be outside is allowed if its own destination is a place, or a place followed by
+  more names, none of them `..`. Whole names are compared, byte for byte, so `../shared` doesn't
+  cover `../shared-old`, or the same folder by its absolute path.
+- A place that covers no link is listed as unused, which doesn't fail the run.
+
+**Whether a destination exists isn't checked.** Nothing in a place is looked at, so a link that's
+kept there may dangle, loop or lead on to anywhere. The same goes for a place that leads back into
+FOLDER, since tracing doesn't resume there.
+
+## Limits
+None of the 40 hops are kept in reserve, and Linux also counts the links on the way to the folder.
+So a link of exactly 40 hops passes, but can't be opened as `current/link` if `current` is a link.
 
 What's in the folder mustn't change during the run, or a bad link may be missed with no warning. Its
 name may change: if `current` is moved on to another release, the run finishes the one that it
@@ -45,7 +76,9 @@ began. The sandbox sets some limits too:
 ## How it works
 Sandboxed C (`src/deployment.c`) enters FOLDER, and from there lists folders and calls `readlink`.
 `src/survey.stet` gathers its answers into a tree, and `src/tracing.stet` resolves each link in that
-tree. 100,000 links take under a second.
+tree. `src/places.stet` finds the places that cover a destination. 100,000 ordinary links take under
+a second, even with 10,000 places. Destinations are kept in memory until they're printed, and a
+contrived one of 40 longest targets takes 80 KB.
 
 ## What's proved
 The proofs start from the C code's answers, whatever those are, and end at the bytes that are handed
@@ -56,25 +89,36 @@ to standard output. They don't show that a run ends or never panics, but a panic
   listed, or else marked as unknown. Each link has the target that `readlink` gave for its path.
 - A target is only used if `readlink` left room in its buffer.
 - An entry is only unknown if it's past a limit, or the C code failed to read it.
-- It enters the folder once, before it reads anything, and never uses the folder's name again.
 - It only asks about FOLDER, and about folders and links that were listed below it, within the
   limits. So it never goes through a link, unless one takes a folder's place during the run.
-  Nothing else in the program reads the disk.
+  Nothing else in the program reads the disk, except to read a FILE.
 
 **The tracer,** against the rules of path resolution in `src/meaning.stet`, which has no hop limit
 and shares no code with it:
-- Each verdict of outside or dangling is right, and a link that resolves in 40 hops always passes.
+- Each verdict of outside or dangling is right, and so is each destination. A link that resolves in
+  40 hops always passes.
 - A path that resolves is never called a loop, however many hops it takes or links it repeats.
 - It only gives up on a link that can't be resolved in 40 hops, or meets something unknown. So a
   loop never passes, but it's only tested that it's called looping and not unresolved.
 - A finding's hops are the links that its path really goes through, in order, repeats included. The
   chain is complete, except that it stops at 40 hops, or where a loop comes back.
 
+**The places:**
+- Each place is an argument of `--allow` or a line of a FILE that isn't a comment, with only its `.`
+  and empty names and a line's final carriage return dropped. Reading them opens only the FILEs.
+- A link is allowed exactly when it leaves within 40 hops, for a destination that has all of a
+  place's names and then no `..`. If there are no links out there, such a destination really ends
+  at or below that place, wherever the release is.
+- The unused places are exactly those that cover no allowed link.
+
 **The run:**
-- Apart from `--help`, it exits with 0 only if every link in that tree resolves in 40 hops without
-  ever leaving it, and nothing in the tree is unknown.
-- Such a folder passes, unless the command line is wrong or the report can't be written.
-- The report has each finding once, with a line for each of its hops, in order.
+- It enters the folder once, before it reads a FILE or anything in the folder, and never looks the
+  folder's name up again.
+- Apart from `--help`, it exits with 0 only if every link in that tree is allowed, or resolves in 40
+  hops without ever leaving it, and nothing in the tree is unknown.
+- Such a folder passes, unless the command line or a FILE is refused, or the report can't be written.
+- The report has each allowed link and each finding once, with a line for each of a finding's hops,
+  in order. So every link that leaves is in it. It has each unused place too.
 
 ## What's only tested
 - That the C code's answers match the disk. `test/entries.py` tries hidden and odd names, special
@@ -82,10 +126,14 @@ and shares no code with it:
   breaks a listing at each of its calls in turn. `test/naming.py` moves and replaces the folder's
   name during a run.
 - That those rules of resolution are Linux's. `test/kernel.py` compares the verdicts with the
-  kernel's, on 500 random folders.
+  kernel's, on 500 random folders. It runs each again with places, and checks where each allowed
+  link really ends.
+- Which texts count as places, that both options are passed on with no place lost, and the line
+  number of a bad one. `test/allow.sh` tries files, pipes and names that aren't UTF-8.
 - What each line of the report says: its words, the names in it and their escaping, the entry that
-  a reason blames, and the counts. Also the order of the findings. `test/kernel.py` compares whole
-  reports with a plain walk of the disk, since the kernel doesn't say which links it followed.
+  a reason blames, and the counts. Also the order of the lines, and that no unused place is
+  repeated. `test/kernel.py` compares whole reports with a plain walk of the disk, since the kernel
+  doesn't say which links it followed.
 - That an error exits with 2, and which folders the sandbox refuses. The part about root is only
   tested when the tests run as root.
 
