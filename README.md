@@ -116,7 +116,8 @@ and shares no code with it:
   folder's name up again.
 - Apart from `--help`, it exits with 0 only if every link in that tree is allowed, or resolves in 40
   hops without ever leaving it, and nothing in the tree is unknown.
-- Such a folder passes, unless the command line or a FILE is refused, or the report can't be written.
+- Such a folder passes, unless the command line or a FILE is refused, or the report can't be
+  written.
 - The report has each allowed link and each finding once, with a line for each of a finding's hops,
   in order. So every link that leaves is in it. It has each unused place too.
 
