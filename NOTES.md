@@ -1,15 +1,12 @@
 # Notes
 
 ## Open questions about the spec
-- **Is it enough that a destination is below a place as it's written?** Nothing in a place may be
-  looked at, so a link that's kept there could lead on to anywhere, by `..` or otherwise. That goes
-  for a place that leads back into the folder too: with `--allow ../release`, a link to
-  `../release/gone` is allowed. So rule 1 is read as being about the links that tracing follows.
+None.
 
 ## Rules that must always hold
 1. A link that leaves the folder, even by way of a linked directory and a step up to the parent,
-   passes only if its destination is at or below a place that was given. It can't climb out of that
-   place by `..`, in its own target or another link's.
+   passes only if its destination is at or below a place that was given, as it's written. It can't
+   climb out of that place by `..`, in its own target or that of another link that tracing follows.
 2. A link that loops or dangles before it leaves never passes, whatever places are given. A link
    that resolves within the limits always does.
 3. A path that resolves is never called a loop, even if it goes through the same link twice.
@@ -23,7 +20,12 @@
 8. A finding shows each link that was followed, in order.
 9. A report is about the one folder that FOLDER led to when the run began, however it was named and
    whatever becomes of that name.
-10. Every link that leaves is in the report, allowed or not.
+10. Every link that leaves is in the report, allowed or not. If `--max-findings` leaves out its
+    finding, it's still counted.
+11. Whatever valid N `--max-findings` is given, the exit code and the last line are the same as
+    without it.
+12. The findings that are shown, and the number not shown, add up to the findings that the last line
+    counts.
 
 ## Other rules
 - Findings go to standard output, a folder at a time, with names in byte order. Allowed links are in
