@@ -30,6 +30,8 @@ None.
 ## Other rules
 - Findings go to standard output, a folder at a time, with names in byte order. Allowed links are in
   that order too. Unused places are in the byte order of their whole paths, before any quoting.
+- Only the last `--max-findings` is read, so a bad N in an earlier one isn't refused. N is in
+  decimal with no commas, and may have a sign or leading zeros.
 - The 40 hops count every link that's followed, repeats included. So a loop or a way out that's
   further off than that is unresolved.
 - Only a link's first problem is reported: `gone/../..` dangles. A link that leads to a bad link

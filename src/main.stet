@@ -10,16 +10,22 @@ import ./given { NotAPlace, read_places }
 import ./report
 import ./survey { survey }
 
+type MaxFindings = Int where 0 <= it <= 1_000_000
+
 // Shows which symbolic links in a deployment folder loop, dangle or lead outside it. Exits with 0
 // if all are sound or allowed, 1 if any is bad or unresolved, and 2 if the check couldn't be made.
 data Options {
   folder: cli.File,
   allow: List<cli.AnyText>,    // let links lead to this place outside, or below it
   allow_from: List<cli.File>,  // allow the place on each line of this file
+  max_findings: MaxFindings?,  // show only the first N findings, and count the rest
 }
 
 Options is cli.Cli {
-  folder as "FOLDER", allow as "--allow PLACE", allow_from as "--allow-from FILE"
+  folder as "FOLDER"
+  allow as "--allow PLACE"
+  allow_from as "--allow-from FILE"
+  max_findings as "--max-findings N"
 }
 
 fn main() -> u8 {
@@ -44,7 +50,7 @@ fn main() -> u8 {
 
   // Unless something failed, the report on that folder was printed.
   claim if result != 2 {
-    cli.report called or any report.print(shown, audit, _) returned _ {
+    cli.report called or any report.print(shown, audit, _, _) returned _ {
       (any read_places returned given { audit == Audit.of(shown, given) })
         and any survey returned found { identical(found, shown) }
     }
@@ -75,7 +81,7 @@ fn main() -> u8 {
   tree = survey() catch e { return report_unlisted(options.folder, e) }
   audit = Audit.of(tree, places)
   counts_allowed = not options.allow.is_empty() or not options.allow_from.is_empty()
-  report.print(tree, audit, counts_allowed) catch e {
+  report.print(tree, audit, counts_allowed, options.max_findings) catch e {
     return io.report(2, "linktrace: the report is incomplete: {e}")
   }
 

@@ -7,23 +7,29 @@ import ./places { Place }
 import ./tracing { Problem, Verdict, WayOut, max_hops, verdict }
 import ./tree { Gap, Id, Tree, child_path, max_folder_depth, max_path_bytes }
 
-pub fn print(tree: Tree, audit: Audit, counts_allowed: Bool) fails io.Error {
+pub fn print(tree: Tree, audit: Audit, counts_allowed: Bool, max_findings: Size?) fails io.Error {
   claim if fails { io.with_stdout failed _ }
 
-  // No allowed link, unused place or finding is left out.
+  // Only the findings past the limit are left out, and they're counted. The limit changes nothing
+  // else, so the last line is about the whole audit.
   claim if succeeds {
+    total = audit.findings.size
+    kept = audit.findings[..min(max_findings else total, total)]
     io.printed()
       == audit.allowed.flat_map(link => allowed_line(tree, link).bytes)
         + audit.unused.flat_map(place => unused_line(place).bytes)
         + separator(audit).bytes
-        + audit.findings.flat_map(finding => "{describe(tree, finding)}\n".bytes)
+        + kept.flat_map(finding => "{describe(tree, finding)}\n".bytes)
+        + not_shown_line(total - kept.size).bytes
         + summary(audit, counts_allowed).bytes
   }
 
+  first_findings = audit.findings.first_items(max_findings else audit.findings.size)
   print_allowed(tree, audit.allowed)
   print_unused(audit.unused)
   io.with_stdout(add => add(separator(audit)))
-  print_findings(tree, audit.findings)
+  print_findings(tree, first_findings)
+  io.with_stdout(add => add(not_shown_line(audit.findings.size - first_findings.size)))
   io.with_stdout(add => add(summary(audit, counts_allowed)))
 }
 
@@ -94,6 +100,10 @@ fn unused_line(place: [u8]) -> Text { "unused: {shown(place)}\n" }
 
 fn separator(audit: Audit) -> Text {
   if audit.allowed.is_empty() and audit.unused.is_empty() { "" } else { "\n" }
+}
+
+fn not_shown_line(count: Size) -> Text {
+  if count == 0 { "" } else { "not shown: {count.with_noun("finding")}\n" }
 }
 
 fn heading(tree: Tree, finding: Finding) -> Text {

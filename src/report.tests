@@ -96,6 +96,10 @@ test "the summary counts each verdict" {
     == "FAILED: 2 outside, 1 looping, 0 dangling, 1 unresolved, and 1 sound link\n"
 }
 
+expect not_shown_line(0) == ""
+expect not_shown_line(1) == "not shown: 1 finding\n"
+expect not_shown_line(1497) == "not shown: 1,497 findings\n"
+
 expect shown("lib/café.so") == "lib/café.so"
 expect shown("") == `""`
 expect shown("a -> b") == `"a -> b"`

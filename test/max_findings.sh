@@ -1,0 +1,90 @@
+#!/bin/sh
+# Runs the built program with --max-findings, and compares its whole output and its exit code.
+set -eu
+
+# Usage: check EXIT_CODE ARGUMENT... < EXPECTED_OUTPUT
+check() {
+  expected_code=$1
+  shift
+  code=0
+  "$PROGRAM" "$@" > output 2> errors < /dev/null || code=$?
+  cat errors
+  diff -u - output
+  test "$code" = "$expected_code"
+}
+
+# Usage: check_refused ARGUMENT...
+check_refused() {
+  check 2 "$@" < /dev/null
+  grep -qF -e --max-findings errors
+}
+
+"$PROGRAM" --help > help
+grep -q -e '--max-findings N .*first N findings' help
+
+mkdir release
+echo x > release/app
+echo 'passed: 0 sound links' | check 0 --max-findings 1000000 release
+check 0 release --max-findings 0 --allow /opt/python --allow ../shared <<'END'
+unused: ../shared
+unused: /opt/python
+
+passed: 0 sound links, 0 allowed
+END
+
+for limit in 1000001 -1 ten '' ' 1' 1.5 1e3 0x10 1,000 1_000 18446744073709551617; do
+  check_refused release --max-findings "$limit"
+  check_refused release --max-findings="$limit"
+done
+check_refused release --max-findings
+
+ln -s store/a release/a
+ln -s a release/b
+ln -s c release/c
+ln -s store/d release/d
+ln -s ../../shared/log release/log
+ln -s app release/start
+check 1 release --allow ../../shared --max-findings 2 <<'END'
+allowed: log leads to ../../shared/log
+
+dangling: a
+  1. a -> store/a
+  store doesn't exist
+
+dangling: b
+  1. b -> a
+  2. a -> store/a
+  store doesn't exist
+
+not shown: 2 findings
+FAILED: 0 outside, 1 looping, 3 dangling, 0 unresolved, 1 allowed, and 1 sound link
+END
+
+rm release/b release/c release/d release/log
+check 1 release --max-findings 0 <<'END'
+not shown: 1 finding
+FAILED: 0 outside, 0 looping, 1 dangling, 0 unresolved, and 1 sound link
+END
+
+check 1 release --max-findings 0 --max-findings 1 <<'END'
+dangling: a
+  1. a -> store/a
+  store doesn't exist
+
+FAILED: 0 outside, 0 looping, 1 dangling, 0 unresolved, and 1 sound link
+END
+
+# A finding that's left out is still counted, whatever its verdict.
+ln -s .. release/out
+ln -s loop release/loop
+ln -s "$(printf './%.0s' $(seq 1025))" release/long
+cat > expected <<'END'
+not shown: 4 findings
+FAILED: 1 outside, 1 looping, 1 dangling, 1 unresolved, and 1 sound link
+END
+for zero in 0 00 +0 -0; do check 1 release --max-findings "$zero" < expected; done
+
+# Only the last N is read, even if an earlier one is larger or wrong.
+for earlier in 9 ten; do
+  check 1 release --max-findings "$earlier" --max-findings 0 < expected
+done
