@@ -4,7 +4,7 @@
 openat2 with RESOLVE_BENEATH refuses an absolute target and any step out of the starting folder,
 so the kernel is an independent judge of every verdict. It doesn't say which links it followed, so
 the rest of the report is compared with a plain walk of the same disk. Each folder is then checked
-again with some places allowed.
+again with some places allowed, and both runs are repeated with --max-findings.
 """
 import collections
 import ctypes
@@ -20,6 +20,7 @@ RESOLVE_BENEATH = 0x08
 NAMES = ["a", "b", ".c", "..."]  # With so few, targets often exist and often meet.
 chain_lengths = collections.Counter()
 place_lines = collections.Counter()
+limited_runs = collections.Counter()
 libc = ctypes.CDLL(None, use_errno=True)
 
 # ELOOP can also mean more than 40 hops, but no link in these folders takes that many.
@@ -95,9 +96,9 @@ def covers(place, destination):
     return names[:len(own)] == own and ".." not in names[len(own):]
 
 
-def plain_report(folder, links, places=None):
+def plain_report(folder, links, places=None, limit=None):
     report, counts = "", dict.fromkeys(["outside", "looping", "dangling", "unresolved"], 0)
-    allowed = {}
+    allowed, left_out = {}, 0
     for link in sorted(links, key=lambda link: link.split("/")):
         hops = []
         try:
@@ -108,10 +109,15 @@ def plain_report(folder, links, places=None):
             if any(covers(place, destination) for place in places or []):
                 allowed[link] = destination
                 continue
-            report += f"{verdict}: {link}\n{''.join(hops)}  {reason}\n\n"
             counts[verdict] += 1
-            if places is None:
+            if limit is None or sum(counts.values()) <= limit:
+                report += f"{verdict}: {link}\n{''.join(hops)}  {reason}\n\n"
+            else:
+                left_out += 1
+            if places is None and limit is None:
                 chain_lengths[len(hops)] += 1
+    if left_out:
+        report += f"not shown: {left_out} finding{'' if left_out == 1 else 's'}\n"
 
     top = "".join(f"allowed: {link} leads to {to}\n" for link, to in allowed.items())
     for place in sorted(set(places or [])):
@@ -156,6 +162,24 @@ def random_place(rng):
     return start + "/".join(rng.choices(NAMES, k=rng.choice([1, 1, 2])))
 
 
+def compare_with_limit(seed, folder, links, places, whole):
+    """Repeats the run `whole` with a limit, from 0 to one more than it has findings."""
+    last_line = whole.stdout.splitlines()[-1]
+    verdict = "(?:outside|looping|dangling|unresolved)"
+    total = sum(map(int, re.findall(rf"(\d+) {verdict}", last_line)))
+    limit = random.Random(f"limit {seed} {places}").randint(0, total + 1)
+    run = subprocess.run([*whole.args, f"--max-findings={limit}"], capture_output=True, text=True)
+    plain = plain_report(folder, links, places, limit)
+    assert run.stdout == plain, f"seed {seed}: expected\n{plain}\nand the report is\n{run.stdout}"
+
+    # Whatever the rules say, the limit mustn't change the outcome, or lose a finding.
+    assert (run.returncode, run.stdout.splitlines()[-1]) == (whole.returncode, last_line), seed
+    shown = len(re.findall(rf"^{verdict}: ", run.stdout, re.MULTILINE))
+    left_out = sum(map(int, re.findall(r"^not shown: (\d+)", run.stdout, re.MULTILINE)))
+    assert shown + left_out == total, (seed, limit)
+    limited_runs["below" if limit < total else "at" if limit == total else "above"] += 1
+
+
 def compare_with_places(seed, folder, links, verdicts, report):
     rng = random.Random(f"places {seed}")
     places = [random_place(rng) for _ in range(rng.randint(1, 6))]
@@ -181,6 +205,7 @@ def compare_with_places(seed, folder, links, verdicts, report):
     passes = all(verdicts[link] == "sound" or link in allowed for link in links)
     assert run.returncode == (0 if passes else 1), f"seed {seed}: exit code {run.returncode}"
     place_lines.update(re.findall(r"^(allowed|unused):", run.stdout, re.MULTILINE))
+    compare_with_limit(seed, folder, links, places, run)
 
 
 def compare(seed):
@@ -199,6 +224,7 @@ def compare(seed):
     assert run.returncode == (1 if bad else 0), f"seed {seed}: exit code {run.returncode}"
     plain = plain_report(folder, links)
     assert run.stdout == plain, f"seed {seed}: expected\n{plain}\nand the report is\n{run.stdout}"
+    compare_with_limit(seed, folder, links, None, run)
     compare_with_places(seed, folder, links, expected, plain)
     return expected.values()
 
@@ -209,7 +235,8 @@ if open_beneath(os.open(".", os.O_PATH), ".") in (errno.ENOSYS, errno.EPERM):
     sys.exit(0)
 
 seen = collections.Counter(verdict for seed in range(500) for verdict in compare(seed))
-print(dict(seen), dict(chain_lengths), dict(place_lines))
+print(dict(seen), dict(chain_lengths), dict(place_lines), dict(limited_runs))
 assert all(seen[verdict] >= 500 for verdict in ["sound", *VERDICTS.values()]), seen
 assert sum(count for hops, count in chain_lengths.items() if hops > 2) >= 500, chain_lengths
 assert place_lines["allowed"] >= 200 and place_lines["unused"] >= 200, place_lines
+assert all(limited_runs[kind] >= 50 for kind in ["below", "at", "above"]), limited_runs

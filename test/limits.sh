@@ -84,3 +84,11 @@ check 0 leaving 'passed: 0 sound links, 100,000 allowed' --allow-from=leaving.tx
 test "$(grep -c '^unused: ' output)" = 5000
 check 0 farthest 'passed: 0 sound links, 40 allowed' --allow-from=farthest.txt
 test "$(head -n 1 output)" = "allowed: 00 leads to ..$(printf '/a%.0s' $(seq 40920))"
+
+# With no places, every link in "leaving" is a finding, which takes five lines.
+failed='FAILED: 100,000 outside, 0 looping, 0 dangling, 0 unresolved, and 0 sound links'
+check 1 leaving "$failed" --max-findings=1000000
+test "$(wc -l < output)" = 500001
+check 1 leaving "$failed" --max-findings=3
+test "$(wc -l < output)" = 17
+test "$(sed -n 16p output)" = 'not shown: 99,997 findings'
