@@ -56,6 +56,11 @@ fn main() -> u8 {
     }
   }
 
+  // The only limit on its findings is the one that was asked for.
+  claim before report.print(_, _, _, limit) {
+    any cli.read<Options> returned options { limit == options.max_findings }
+  }
+
   // It looks the folder's name up just once, before it reads anything, even a FILE that could keep
   // it waiting. So all of the answers are about the folder that the run began with.
   claim Deployment.enter.calls.size <= 1

@@ -103,6 +103,9 @@ fn separator(audit: Audit) -> Text {
 }
 
 fn not_shown_line(count: Size) -> Text {
+  // Findings are never left out in silence.
+  claim result.is_empty() == (count == 0)
+
   if count == 0 { "" } else { "not shown: {count.with_noun("finding")}\n" }
 }
 
