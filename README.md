@@ -59,6 +59,19 @@ and empty names are dropped, and nothing is canceled. A relative destination sta
 kept there may dangle, loop or lead on to anywhere. The same goes for a place that leads back into
 FOLDER, since tracing doesn't resume there.
 
+## Keeping a long report short
+`--max-findings N` shows the first N findings, each of them whole. If that leaves any out, a line
+just above the last says how many.
+
+    $ out/linktrace tmp/release --max-findings 0
+    not shown: 1 finding
+    FAILED: 1 outside, 0 looping, 0 dangling, 0 unresolved, and 1 sound link
+
+- N is a whole number from 0 to 1,000,000, and anything else exits with 2. If the option is given
+  twice, only the last one counts. Without it, every finding is shown.
+- The whole folder is still checked, so the exit code and the last line don't change.
+- The `allowed:` and `unused:` lines aren't findings. They all stay, and don't count toward N.
+
 ## Limits
 None of the 40 hops are kept in reserve, and Linux also counts the links on the way to the folder.
 So a link of exactly 40 hops passes, but can't be opened as `current/link` if `current` is a link.
@@ -118,8 +131,12 @@ and shares no code with it:
   hops without ever leaving it, and nothing in the tree is unknown.
 - Such a folder passes, unless the command line or a FILE is refused, or the report can't be
   written.
-- The report has each allowed link and each finding once, with a line for each of a finding's hops,
-  in order. So every link that leaves is in it. It has each unused place too.
+- The report has each allowed link once, and each unused place. Without `--max-findings` it has each
+  finding once too, so every link that leaves is in it. A finding has a line for each of its hops,
+  in order.
+- With `--max-findings N` it has just the first N findings, and an added note exactly when that
+  leaves some out. The rest of the report, the last line included, is the same, and so is whether
+  the folder passes. That the printed numbers add up is only tested.
 
 ## What's only tested
 - That the C code's answers match the disk. `test/entries.py` tries hidden and odd names, special
@@ -135,6 +152,9 @@ and shares no code with it:
   a reason blames, and the counts. Also the order of the lines, and that no unused place is
   repeated. `test/kernel.py` compares whole reports with a plain walk of the disk, since the kernel
   doesn't say which links it followed.
+- Which texts count as an N, and that the last one is used (`test/max_findings.sh`). That the
+  findings shown and the number not shown add up to the last line's counts, which `test/kernel.py`
+  checks on its random folders.
 - That an error exits with 2, and which folders the sandbox refuses. The part about root is only
   tested when the tests run as root.
 
