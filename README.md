@@ -135,8 +135,8 @@ and shares no code with it:
   finding once too, so every link that leaves is in it. A finding has a line for each of its hops,
   in order.
 - With `--max-findings N` it has just the first N findings, and an added note exactly when that
-  leaves some out. The rest of the report, the last line included, is the same, and so is whether
-  the folder passes. That the printed numbers add up is only tested.
+  leaves some out. For the same tree and places, the rest of the report is the same, the last line
+  included, and so is whether the folder passes. That the printed numbers add up is only tested.
 
 ## What's only tested
 - That the C code's answers match the disk. `test/entries.py` tries hidden and odd names, special

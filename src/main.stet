@@ -56,9 +56,13 @@ fn main() -> u8 {
     }
   }
 
-  // The only limit on its findings is the one that was asked for.
-  claim before report.print(_, _, _, limit) {
-    any cli.read<Options> returned options { limit == options.max_findings }
+  // The only limit on its findings is the one that was asked for, and it has no say in whether the
+  // last line counts allowed links.
+  claim before report.print(_, _, with_allowed, limit) {
+    any cli.read<Options> returned options {
+      limit == options.max_findings
+        and with_allowed == (options.allow.size + options.allow_from.size > 0)
+    }
   }
 
   // It looks the folder's name up just once, before it reads anything, even a FILE that could keep
