@@ -94,8 +94,11 @@ a second, even with 10,000 places. Destinations are kept in memory until they're
 contrived one of 40 longest targets takes 80 KB.
 
 ## What's proved
-The proofs start from the C code's answers, whatever those are, and end at the bytes that are handed
-to standard output. They don't show that a run ends or never panics, but a panic fails the run.
+The proofs take the C code's word for what's on the disk, and call what it found the *tree*. An
+entry there is *unknown* if it couldn't be read or is past a limit.
+
+The proofs say which lines the report has. What each line says is only tested, even the last line's
+"passed" or "FAILED". They don't show that a run ends or never panics, but a panic fails the run.
 
 **The survey,** against `src/evidence.stet`:
 - Each folder in the tree has every name that was listed for it and no other, as the type that was
@@ -120,23 +123,23 @@ and shares no code with it:
 - Each place is an argument of `--allow` or a line of a FILE that isn't a comment, with only its `.`
   and empty names and a line's final carriage return dropped. Reading them opens only the FILEs.
 - A link is allowed exactly when it leaves within 40 hops, for a destination that has all of a
-  place's names and then no `..`. If there are no links out there, such a destination really ends
-  at or below that place, wherever the release is.
+  place's names and then no `..`. Wherever the release is, such a destination really ends at or
+  below that place, provided that it meets no other link after leaving the folder.
 - The unused places are exactly those that cover no allowed link.
 
 **The run:**
-- It enters the folder once, before it reads a FILE or anything in the folder, and never looks the
-  folder's name up again.
+- It enters the folder once, before it reads a FILE or anything in the folder. The proof doesn't
+  cover two other uses of the folder's name: the sandbox looks it up as the program starts, and a
+  FILE such as `current/places` is read from wherever `current` leads by then.
 - Apart from `--help`, it exits with 0 only if every link in that tree is allowed, or resolves in 40
   hops without ever leaving it, and nothing in the tree is unknown.
-- Such a folder passes, unless the command line or a FILE is refused, or the report can't be
-  written.
+- Such a folder passes, unless it can't be entered or listed, the command line or a FILE is refused,
+  or the report can't be written.
 - The report has each allowed link once, and each unused place. Without `--max-findings` it has each
   finding once too, so every link that leaves is in it. A finding has a line for each of its hops,
   in order.
-- With `--max-findings N` it has just the first N findings, and an added note exactly when that
-  leaves some out. For the same tree and places, the rest of the report is the same, the last line
-  included, and so is whether the folder passes. That the printed numbers add up is only tested.
+- With `--max-findings N` it has just the first N findings, and a `not shown` line exactly when that
+  leaves some out. N changes nothing else in the report, or whether the folder passes.
 
 ## What's only tested
 - That the C code's answers match the disk. `test/entries.py` tries hidden and odd names, special
