@@ -1,6 +1,8 @@
 """Helpers for the scripts that disturb a run while it's under way."""
 import os
+import random
 import subprocess
+import time
 
 
 def start(*arguments, cwd=None):
@@ -24,3 +26,22 @@ def run_held(arguments, disturb, cwd=None):
     outcome = finish(run)
     os.unlink(pipe)
     return outcome
+
+
+def moments(count, arguments, cwd=None):
+    """Draws delays that are spread over the whole of such a run, at this machine's speed."""
+    durations = []
+    for _ in range(5):
+        began = time.monotonic()
+        finish(start(*arguments, cwd=cwd))
+        durations.append(time.monotonic() - began)
+    usual = sorted(durations)[2]
+    return [usual * (step + random.random()) / count for step in range(count)]
+
+
+def run_disturbed(arguments, delay, disturb, cwd=None):
+    """Calls `disturb` with the run after this delay, even if it has ended."""
+    run = start(*arguments, cwd=cwd)
+    time.sleep(delay)
+    disturb(run)
+    return finish(run)
