@@ -19,7 +19,8 @@ None.
    part.
 8. A finding shows each link that was followed, in order.
 9. A report is about the one folder that FOLDER led to when the run began, however it was named and
-   whatever becomes of that name.
+   whatever happens to that name or to the sandbox's process. A run that can't be sure of that
+   fails.
 10. Every link that leaves is in the report, allowed or not. If `--max-findings` leaves out its
     finding, it's still counted.
 11. Whatever valid N `--max-findings` is given, the exit code and the last line are the same as

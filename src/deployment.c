@@ -29,11 +29,16 @@ static const char *c_path(Bytes path) {
 
 static StetOutcome fail_with_errno(int error) { return stet_fail("%s", strerror(error)); }
 
-static StetOutcome deployment_enter(Text folder, StetOutcome ok(void)) {
+// A Release is the working folder's DIR.
+static void deployment_free_Release(Release *release) { closedir((DIR *)release); }
+
+static StetOutcome deployment_enter(Text folder, StetOutcome ok(Release *result)) {
   char *location = stet_allocate(folder.size + 1);
   char *end = put_real_name(location, folder);
   if (strlen(location) != (size_t)(end - location)) return fail_with_errno(EINVAL);
-  return chdir(location) != 0 ? fail_with_errno(errno) : ok();
+  if (chdir(location) != 0) return fail_with_errno(errno);
+  DIR *opened = opendir(".");
+  return opened ? ok((Release *)opened) : fail_with_errno(errno);
 }
 
 static FileType file_type_of(mode_t mode) {
@@ -58,7 +63,8 @@ static int read_entries(DIR *folder, ListedList *entries) {
   }
 }
 
-static StetOutcome deployment_list(Bytes path, StetOutcome ok(ListedList result)) {
+static StetOutcome deployment_list(Release *release, Bytes path,
+                                   StetOutcome ok(ListedList result)) {
   const char *location = c_path(path);
   if (!location) return fail_with_errno(EINVAL);
   DIR *folder = opendir(location);
@@ -70,7 +76,7 @@ static StetOutcome deployment_list(Bytes path, StetOutcome ok(ListedList result)
   return error ? fail_with_errno(error) : ok(entries);
 }
 
-static StetOutcome deployment_read_link(Bytes path, int64_t buffer_size,
+static StetOutcome deployment_read_link(Release *release, Bytes path, int64_t buffer_size,
                                         StetOutcome ok(Bytes result)) {
   const char *location = c_path(path);
   if (!location) return fail_with_errno(EINVAL);

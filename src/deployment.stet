@@ -14,14 +14,19 @@ pub type Name = List<u8>
 pub type FileType = folder | link | other
 pub data Listed { name: Name, file_type: FileType }
 
+// The folder that was entered, which every other operation asks for. If the sandbox's process dies,
+// the next one starts somewhere else. But this is lost with it, and using it then ends the program.
+pub foreign type Release
+
 pub port Deployment {
   // Makes this the sandbox's working folder. That stays the same folder, whatever becomes of its
   // name.
-  enter(folder: grants.Readable) fails glue.LibraryError
+  enter(folder: grants.Readable) -> Release fails glue.LibraryError
 
   // Lists a folder in no particular order, without "." and "..", and follows none of its links.
-  list(path: [u8]) readonly -> List<Listed> fails glue.LibraryError
+  list(release: Release, path: [u8]) readonly -> List<Listed> fails glue.LibraryError
 
   // Returns what readlink put in a buffer of this size. It cuts a longer target short in silence.
-  read_link(path: [u8], buffer_size: Size) readonly -> List<u8> fails glue.LibraryError
+  read_link(release: Release, path: [u8], buffer_size: Size) readonly -> List<u8>
+    fails glue.LibraryError
 }

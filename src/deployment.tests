@@ -2,8 +2,10 @@
 // to the scripts in test/.
 
 fn listing(path: [u8]) -> List<Text> {
-  Deployment.enter(grants.readable("testdata/release"))
-  Deployment.list(path).map(entry => "{entry.name.utf8_lossy()}: {entry.file_type}").sorted()
+  release = Deployment.enter(grants.readable("testdata/release"))
+  Deployment.list(release, path)
+    .map(entry => "{entry.name.utf8_lossy()}: {entry.file_type}")
+    .sorted()
 }
 
 test "a listing has each name and its type" {
@@ -27,10 +29,12 @@ test "a zero byte can't cut a path short" {
 }
 
 test "readlink's errors are passed on" {
-  Deployment.enter(grants.readable("testdata/release"))
-  expect Deployment.read_link("VERSION", 16) fails glue.LibraryError { message: "Invalid argument" }
+  release = Deployment.enter(grants.readable("testdata/release"))
+  expect Deployment.read_link(release, "VERSION", 16) fails glue.LibraryError {
+    message: "Invalid argument",
+  }
 
-  expect Deployment.read_link("latest", 16) fails glue.LibraryError {
+  expect Deployment.read_link(release, "latest", 16) fails glue.LibraryError {
     message: "No such file or directory",
   }
 }

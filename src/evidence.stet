@@ -12,10 +12,10 @@ pub spec fn is_faithful(tree: Tree) -> Bool {
 
 pub spec fn was_read(tree: Tree, entry: Entry) -> Bool {
   match entry.kind {
-    :folder => any Deployment.list(asked) returned listing {
+    :folder => any Deployment.list(_, asked) returned listing {
       asked == entry.path and has_contents(tree, entry, listing)
     }
-    :link(target) => any Deployment.read_link(asked, size) returned filled {
+    :link(target) => any Deployment.read_link(_, asked, size) returned filled {
       asked == entry.path and filled == target and filled.size < size
     }
     :file => true
@@ -28,11 +28,11 @@ spec fn is_real(gap: Gap, path: [u8]) -> Bool {
   match gap {
     :too_deep => depth_of(path) > 256
     :path_too_long => path.size > 2048
-    :target_too_long => any Deployment.read_link(asked, _) returned filled {
+    :target_too_long => any Deployment.read_link(_, asked, _) returned filled {
       asked == path and filled.size > 2048
     }
-    :unreadable(_) => (any Deployment.list(asked) failed _ { asked == path })
-      or any Deployment.read_link(asked, _) failed _ { asked == path }
+    :unreadable(_) => (any Deployment.list(_, asked) failed _ { asked == path })
+      or any Deployment.read_link(_, asked, _) failed _ { asked == path }
   }
 }
 
@@ -60,7 +60,7 @@ spec fn stands_for(kind: Kind, file_type: FileType) -> Bool {
 
 // Whether a listing so far has shown this path to be of this type.
 pub spec fn was_listed(path: [u8], file_type: FileType) -> Bool {
-  any Deployment.list(folder) returned listing { lists(folder, listing, path, file_type) }
+  any Deployment.list(_, folder) returned listing { lists(folder, listing, path, file_type) }
 }
 
 pub spec fn lists(folder: [u8], listing: [Listed], path: [u8], file_type: FileType) -> Bool {

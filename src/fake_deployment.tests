@@ -2,7 +2,7 @@
 
 import glue
 import grants
-import ./deployment { Deployment, FileType, Listed }
+import ./deployment { Deployment, FileType, Listed, Release }
 import ./survey { survey }
 import ./tree { Tree }
 
@@ -15,8 +15,12 @@ pub fn deployment_of(lines: [Text]) -> FakeDeployment {
   FakeDeployment { items: lines.map(line => parse_item(line)) }
 }
 
+// Only the C code can make a Release, so call this outside the fake, which ignores it.
+pub fn any_release() -> Release { Deployment.enter(grants.readable("testdata/release")) }
+
 pub fn tree_of(lines: [Text]) -> Tree {
-  with Deployment = deployment_of(lines) { survey() }
+  release = any_release()
+  with Deployment = deployment_of(lines) { survey(release) }
 }
 
 fn parse_item(line: Str) -> Item {
@@ -34,9 +38,9 @@ fn FakeDeployment.check_access(self, path: [u8]) {
 }
 
 pub FakeDeployment is Deployment {
-  fn enter(self, _folder: grants.Readable) {}
+  fn enter(self, _folder: grants.Readable) -> Release { panic("use `any_release`") }
 
-  fn list(self, path: [u8]) -> List<Listed> {
+  fn list(self, _release: Release, path: [u8]) -> List<Listed> {
     @check_access(path)
     prefix = if path.is_empty() { List<u8>() } else { concat([path, "/"]) }
     @items.filter_map(item => {
@@ -46,7 +50,7 @@ pub FakeDeployment is Deployment {
     })
   }
 
-  fn read_link(self, path: [u8], buffer_size: Size) -> List<u8> {
+  fn read_link(self, _release: Release, path: [u8], buffer_size: Size) -> List<u8> {
     @check_access(path)
     link = @items.first_where(item => item.path.bytes == path) else panic("it was listed")
     link.target.bytes.first_items(buffer_size)

@@ -68,15 +68,16 @@ fn main() -> u8 {
   // It looks the folder's name up just once, before it reads anything, even a FILE that could keep
   // it waiting. So all of the answers are about the folder that the run began with.
   claim Deployment.enter.calls.size <= 1
-  claim before Deployment.list(_) { Deployment.enter returned _ }
-  claim before Deployment.read_link(_, _) { Deployment.enter returned _ }
+  claim before Deployment.list(_, _) { Deployment.enter returned _ }
+  claim before Deployment.read_link(_, _, _) { Deployment.enter returned _ }
   claim before read_places(_, _) { Deployment.enter returned _ }
 
-  claim never uses Deployment except [Deployment.enter, survey]
+  claim never uses Deployment.list except [survey]
+  claim never uses Deployment.read_link except [survey]
   claim never uses files except [Deployment, read_places]
 
   options = cli.read<Options>("linktrace") catch e { return cli.report(e) }
-  Deployment.enter(grants.readable(options.folder.path())) catch e {
+  release = Deployment.enter(grants.readable(options.folder.path())) catch e {
     return report_unlisted(options.folder, e)
   }
 
@@ -87,7 +88,7 @@ fn main() -> u8 {
     }
   }
 
-  tree = survey() catch e { return report_unlisted(options.folder, e) }
+  tree = survey(release) catch e { return report_unlisted(options.folder, e) }
   audit = Audit.of(tree, places)
   counts_allowed = not options.allow.is_empty() or not options.allow_from.is_empty()
   report.print(tree, audit, counts_allowed, options.max_findings) catch e {

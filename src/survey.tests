@@ -1,6 +1,6 @@
 import glue
 import ./deployment { FileType }
-import ./fake_deployment { deployment_of, tree_of }
+import ./fake_deployment { any_release, deployment_of, tree_of }
 
 fn last_kind(lines: [Text]) -> Kind {
   tree_of(lines).entries.last()?.kind else panic("a tree has a root")
@@ -16,9 +16,12 @@ test "entries are in order of path, whatever order they're listed in" {
     == [:folder, :link(copy "lib".bytes), :folder, :file, :link(copy "a".bytes), :file]
 }
 
-test "a linked directory isn't entered" with Deployment = deployment_of(["up -> ..", "lib/"]) {
-  _ = survey()
-  expect Deployment.list.calls.map(call => call.args.path.utf8_lossy()) == ["", "lib"]
+test "a linked directory isn't entered" {
+  release = any_release()
+  with Deployment = deployment_of(["up -> ..", "lib/"]) {
+    _ = survey(release)
+    expect Deployment.list.calls.map(call => call.args.path.utf8_lossy()) == ["", "lib"]
+  }
 }
 
 test "a target that fills the buffer isn't trusted" {
