@@ -1,0 +1,24 @@
+#!/usr/bin/env python3
+"""Checks that a release that's gone by the time it has been looked through is refused."""
+import os
+import shutil
+
+from runs import run_held
+
+
+def make_release():
+    os.mkdir("release")
+    os.symlink("../secret", "release/key")
+
+
+def check_refused(outcome, name):
+    assert outcome == (2, "", f"linktrace: {name} was deleted during the run\n"), outcome
+
+
+make_release()
+check_refused(run_held(["release"], lambda run: shutil.rmtree("release")), "release")
+
+# One that's only renamed is still checked.
+make_release()
+code, report, _ = run_held(["release"], lambda run: os.rename("release", "renamed"))
+assert code == 1 and report.startswith("outside: key\n"), (code, report)
