@@ -4,6 +4,7 @@
 #include <fcntl.h>
 #include <string.h>
 #include <sys/stat.h>
+#include <sys/syscall.h>
 #include <unistd.h>
 #include "stet.h"
 
@@ -83,4 +84,12 @@ static StetOutcome deployment_read_link(Release *release, Bytes path, int64_t bu
   uint8_t *buffer = stet_allocate(buffer_size);
   ssize_t size = readlink(location, (char *)buffer, buffer_size);
   return size < 0 ? fail_with_errno(errno) : ok((Bytes){buffer, size});
+}
+
+// The kernel won't list a deleted folder, though readdir hides that error. A link count of 0 would
+// be simpler, but not every file system keeps one for a folder.
+static StetOutcome deployment_is_deleted(Release *release, StetOutcome ok(bool result)) {
+  struct dirent entry;
+  if (syscall(SYS_getdents64, dirfd((DIR *)release), &entry, sizeof entry) >= 0) return ok(false);
+  return errno == ENOENT ? ok(true) : fail_with_errno(errno);
 }

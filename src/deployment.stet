@@ -29,4 +29,7 @@ pub port Deployment {
   // Returns what readlink put in a buffer of this size. It cuts a longer target short in silence.
   read_link(release: Release, path: [u8], buffer_size: Size) readonly -> List<u8>
     fails glue.LibraryError
+
+  // A listing can't tell, since readdir shows a deleted folder as an empty one.
+  is_deleted(release: Release) readonly -> Bool fails glue.LibraryError
 }

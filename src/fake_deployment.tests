@@ -55,4 +55,6 @@ pub FakeDeployment is Deployment {
     link = @items.first_where(item => item.path.bytes == path) else panic("it was listed")
     link.target.bytes.first_items(buffer_size)
   }
+
+  fn is_deleted(self, _release: Release) -> Bool { false }
 }

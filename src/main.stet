@@ -72,6 +72,11 @@ fn main() -> u8 {
   claim before Deployment.read_link(_, _, _) { Deployment.enter returned _ }
   claim before read_places(_, _) { Deployment.enter returned _ }
 
+  // There's only a report if the folder was still there once all of it had been read.
+  claim before report.print(_, _, _, _) { last Deployment.is_deleted returned false }
+  claim before Deployment.list(_, _) { Deployment.is_deleted never called }
+  claim before Deployment.read_link(_, _, _) { Deployment.is_deleted never called }
+
   claim never uses Deployment.list except [survey]
   claim never uses Deployment.read_link except [survey]
   claim never uses files except [Deployment, read_places]
