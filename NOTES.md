@@ -27,6 +27,7 @@ None.
     without it.
 12. The findings that are shown, and the number not shown, add up to the findings that the last line
     counts.
+13. A folder that's gone by the time that it's been looked through is refused.
 
 ## Other rules
 - Findings go to standard output, a folder at a time, with names in byte order. Allowed links are in

@@ -42,6 +42,8 @@ fn main() -> u8 {
       or Deployment.enter failed _
       or read_places failed _
       or survey failed _
+      or Deployment.is_deleted failed _
+      or Deployment.is_deleted returned true
       or report.print failed _
       or result == 1 and any survey returned found {
         any read_places returned given { not is_shippable(found, given) }
@@ -94,6 +96,11 @@ fn main() -> u8 {
   }
 
   tree = survey(release) catch e { return report_unlisted(options.folder, e) }
+  is_deleted = Deployment.is_deleted(release) catch e { return report_unlisted(options.folder, e) }
+  if is_deleted {
+    return io.report(2, "linktrace: {options.folder} was deleted during the run")
+  }
+
   audit = Audit.of(tree, places)
   counts_allowed = not options.allow.is_empty() or not options.allow_from.is_empty()
   report.print(tree, audit, counts_allowed, options.max_findings) catch e {

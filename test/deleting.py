@@ -18,6 +18,22 @@ def check_refused(outcome, name):
 make_release()
 check_refused(run_held(["release"], lambda run: shutil.rmtree("release")), "release")
 
+
+# It makes no difference if a sound release has taken its name.
+def replace_release(run):
+    shutil.rmtree("release")
+    os.mkdir("release")
+
+
+os.symlink("release", "current")
+for name in ["release", "current"]:
+    make_release()
+    check_refused(run_held([name], replace_release), name)
+    os.rmdir("release")
+
+make_release()
+check_refused(run_held(["."], lambda run: shutil.rmtree("release"), cwd="release"), ".")
+
 # One that's only renamed is still checked.
 make_release()
 code, report, _ = run_held(["release"], lambda run: os.rename("release", "renamed"))
