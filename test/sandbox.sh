@@ -27,7 +27,7 @@ done
 two_lines=$(printf 'two\nlines')
 mkdir "$two_lines"
 ln -s "$two_lines" one_line
-check 2 "$two_lines" "can't list two\\x0alines: Permission denied"
+check 2 "$two_lines" "can't list two\\x0alines: its name has a line break"
 check 0 one_line 'passed: 0 sound links'
 
 # Root gets no special rights. Only root can give a folder away, so only root runs this part.
