@@ -5,25 +5,31 @@ The run has to report on one of the two, or else refuse and give that as the rea
 """
 import os
 
-from runs import finish, moments, run_disturbed, start
+from runs import exchange, finish, moments, run_disturbed, start
 
 
-def point_current(to):
-    os.symlink(to, "next")
-    os.rename("next", "current")
+def move_on(run):
+    exchange(name, other)
 
 
-def check(outcome, name):
-    changed = (2, "", f"linktrace: {name} changed as the run began\n")
-    assert outcome in [*reports, changed], outcome
+def keep_moving(run):
+    while run.poll() is None:
+        exchange(name, other)
 
 
-os.mkdir("one")
-os.mkdir("two")
-os.symlink(".", "two/here")
+os.makedirs("one/app")
+os.makedirs("two/app")
+os.symlink(".", "two/app/here")
+os.symlink("one", "current")
+os.symlink("two", "next")
 reports = [finish(start(release)) for release in ["one", "two"]]
 assert [code for code, _, _ in reports] == [0, 0], reports
 
-for delay in moments(200, ["one"]):
-    point_current("one")
-    check(run_disturbed(["current"], delay, lambda run: point_current("two")), "current")
+# What moves may be a link or a real folder, and FOLDER's last name or an earlier one.
+for name, other in [("current", "next"), ("one", "two")]:
+    for folder in [name, os.path.abspath(f"{name}/app")]:
+        changed = (2, "", f"linktrace: {folder} changed as the run began\n")
+        for move in [move_on, keep_moving]:
+            for delay in moments(100, [folder]):
+                outcome = run_disturbed([folder], delay, move)
+                assert outcome in [*reports, changed], (folder, move.__name__, outcome)

@@ -1,8 +1,19 @@
 """Helpers for the scripts that disturb a run while it's under way."""
+import ctypes
 import os
 import random
 import subprocess
 import time
+
+AT_FDCWD = -100
+RENAME_EXCHANGE = 2
+libc = ctypes.CDLL(None, use_errno=True)
+
+
+def exchange(first, second):
+    """Swaps two names in one step, so that neither is ever missing."""
+    result = libc.renameat2(AT_FDCWD, first.encode(), AT_FDCWD, second.encode(), RENAME_EXCHANGE)
+    assert result == 0, ctypes.get_errno()
 
 
 def start(*arguments, cwd=None):

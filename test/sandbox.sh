@@ -30,6 +30,21 @@ ln -s "$two_lines" one_line
 check 2 "$two_lines" "can't list two\\x0alines: its name has a line break"
 check 0 one_line 'passed: 0 sound links'
 
+# No other byte in a name keeps a folder from being checked.
+for byte in $(seq 1 9) $(seq 11 46) $(seq 48 255); do
+  folder=$(printf "a\\$(printf %o "$byte")z")
+  mkdir "$folder"
+  check 0 "$folder" 'passed: 0 sound links'
+done
+
+# Permissions are blamed when they're at fault.
+mkdir closed
+trap 'chmod 755 closed' EXIT
+for mode in 000 111 444; do
+  chmod "$mode" closed
+  check 2 closed "linktrace: can't list closed: Permission denied"
+done
+
 # Root gets no special rights. Only root can give a folder away, so only root runs this part.
 if [ "$(id -u)" = 0 ]; then
   mkdir -p release/theirs
@@ -41,4 +56,6 @@ if [ "$(id -u)" = 0 ]; then
   check 1 release "theirs can't be read: Permission denied"
   grep -qx 'unresolved: theirs' output
   check 2 release/theirs "can't list release/theirs: Permission denied"
+  mkdir release/theirs/open
+  (cd release/theirs/open && check 2 . "can't list .: Permission denied")
 fi
