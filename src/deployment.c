@@ -2,6 +2,7 @@
 #include <dirent.h>
 #include <errno.h>
 #include <fcntl.h>
+#include <limits.h>
 #include <string.h>
 #include <sys/stat.h>
 #include <sys/syscall.h>
@@ -33,13 +34,23 @@ static StetOutcome fail_with_errno(int error) { return stet_fail("%s", strerror(
 // A Release is the working folder's DIR.
 static void deployment_free_Release(Release *release) { closedir((DIR *)release); }
 
+// The sandbox refuses the working folder with the same error as its permissions, or those of one
+// above it, would. But it has no say in `access`. ENOENT means that the folder has just moved.
+static bool only_sandbox_refuses(void) {
+  char path[PATH_MAX];
+  return (getcwd(path, sizeof path) && access(path, R_OK) == 0) || errno == ENOENT;
+}
+
 static StetOutcome deployment_enter(Text folder, StetOutcome ok(Release *result)) {
   char *location = stet_allocate(folder.size + 1);
   char *end = put_real_name(location, folder);
   if (strlen(location) != (size_t)(end - location)) return fail_with_errno(EINVAL);
   if (chdir(location) != 0) return fail_with_errno(errno);
   DIR *opened = opendir(".");
-  return opened ? ok((Release *)opened) : fail_with_errno(errno);
+  if (opened) return ok((Release *)opened);
+  int error = errno;
+  if (error == EACCES && only_sandbox_refuses()) return fail_with_NotGranted((NotGranted){});
+  return fail_with_errno(error);
 }
 
 static FileType file_type_of(mode_t mode) {

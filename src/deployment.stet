@@ -18,10 +18,14 @@ pub data Listed { name: Name, file_type: FileType }
 // the next one starts somewhere else. But this is lost with it, and using it then ends the program.
 pub foreign type Release
 
+// The folder's permissions let it be read, but it isn't the one that the sandbox was given as the
+// program started.
+pub data NotGranted {}
+
 pub port Deployment {
   // Makes this the sandbox's working folder. That stays the same folder, whatever becomes of its
   // name.
-  enter(folder: grants.Readable) -> Release fails glue.LibraryError
+  enter(folder: grants.Readable) -> Release fails glue.LibraryError | NotGranted
 
   // Lists a folder in no particular order, without "." and "..", and follows none of its links.
   list(release: Release, path: [u8]) readonly -> List<Listed> fails glue.LibraryError

@@ -4,7 +4,7 @@ import grants
 import io
 import system
 import ./audit { Audit, is_shippable }
-import ./deployment { Deployment }
+import ./deployment { Deployment, NotGranted }
 import ./evidence { is_faithful }
 import ./given { NotAPlace, read_places }
 import ./report
@@ -85,7 +85,10 @@ fn main() -> u8 {
 
   options = cli.read<Options>("linktrace") catch e { return cli.report(e) }
   release = Deployment.enter(grants.readable(options.folder.path())) catch e {
-    return report_unlisted(options.folder, e)
+    return match e {
+      NotGranted(_) => report_not_granted(options.folder)
+      glue.LibraryError(error) => report_unlisted(options.folder, error)
+    }
   }
 
   places = read_places(options.allow, options.allow_from) catch e {
@@ -112,4 +115,13 @@ fn main() -> u8 {
 
 fn report_unlisted(folder: cli.File, error: glue.LibraryError) -> u8 {
   io.report(2, "linktrace: can't list {folder}: {system.unquoted_line(error.message)}")
+}
+
+// The sandbox looks the name up before main starts, and can't be given one that has a line break.
+fn report_not_granted(folder: cli.File) -> u8 {
+  if folder.text().has('\n') {
+    io.report(2, "linktrace: can't list {folder}: its name has a line break")
+  } else {
+    io.report(2, "linktrace: {folder} changed as the run began")
+  }
 }

@@ -17,6 +17,12 @@ def keep_moving(run):
         exchange(name, other)
 
 
+def was_stopped_before_main(outcome, folder):
+    """Stet's runtime refuses a link that moves more than once while it's being looked up."""
+    reason = f"can't start: {folder} goes through a link that the limits don't allow\n"
+    return outcome[:2] == (2, "") and outcome[2].endswith(reason)
+
+
 os.makedirs("one/app")
 os.makedirs("two/app")
 os.symlink(".", "two/app/here")
@@ -32,4 +38,6 @@ for name, other in [("current", "next"), ("one", "two")]:
         for move in [move_on, keep_moving]:
             for delay in moments(100, [folder]):
                 outcome = run_disturbed([folder], delay, move)
+                if move is keep_moving and was_stopped_before_main(outcome, folder):
+                    continue
                 assert outcome in [*reports, changed], (folder, move.__name__, outcome)
