@@ -1,8 +1,9 @@
 #!/usr/bin/env python3
 """Checks that a FILE that's named through FOLDER comes from the release that's being checked."""
+import itertools
 import os
 
-from runs import exchange, finish, run_held, start
+from runs import exchange, finish, moments, run_disturbed, run_held, start
 
 
 def make_release(folder, link, place):
@@ -27,3 +28,35 @@ undisturbed = finish(start(*arguments))
 assert undisturbed[0] == 1 and undisturbed[1].startswith("unused: /b\n"), undisturbed
 outcome = run_held(arguments, lambda run: exchange("current", "next"))
 assert outcome in [undisturbed, refusal("current/places")], outcome
+
+# The same goes for any spelling of the two, and any way from FOLDER to the file, even one that
+# leaves the release and comes back by the name that moves.
+for name, other in [("current", "next"), ("A", "B")]:
+    for release in ["A", "B"]:
+        os.symlink("places", f"{release}/inside_{name}")
+        os.symlink(os.path.abspath(f"{name}/places"), f"{release}/around_{name}")
+    spellings = [name, f"{name}/", f"./{name}", f".//{name}/."]
+    pairs = [*itertools.product(spellings, repeat=2), [os.path.abspath(name)] * 2]
+    ways = ["places", f"inside_{name}", f"around_{name}", f"../{name}/places"]
+    for (folder, beginning), way in itertools.product(pairs, ways):
+        file = f"{beginning}/{way}"
+        arguments = [folder, "--allow-from", file]
+        undisturbed = finish(start(*arguments))
+        assert undisturbed[0] == 1 and "\noutside: l\n" in undisturbed[1], (arguments, undisturbed)
+        outcome = run_held(arguments, lambda run: exchange(name, other))
+        assert outcome in [undisturbed, refusal(file)], (arguments, outcome)
+
+
+def keep_moving(run):
+    while run.poll() is None:
+        exchange(name, other)
+
+
+# The name may move at any moment, and may move back.
+for name, other in [("current", "next"), ("A", "B")]:
+    reports = [finish(start(release, "--allow-from", f"{release}/places"))[:2] for release in "AB"]
+    arguments = [name, "--allow-from", f"{name}/places"]
+    for move in [lambda run: exchange(name, other), keep_moving]:
+        for delay in moments(250, arguments):
+            outcome = run_disturbed(arguments, delay, move)
+            assert outcome[:2] in [*reports, (2, "")], (arguments, outcome)
