@@ -28,6 +28,8 @@ None.
 12. The findings that are shown, and the number not shown, add up to the findings that the last line
     counts.
 13. A folder that's gone by the time that it's been looked through is refused.
+14. A FILE whose path is written as FOLDER followed by more names comes from the release that's
+    being checked, or else the run refuses.
 
 ## Other rules
 - Findings go to standard output, a folder at a time, with names in byte order. Allowed links are in

@@ -97,6 +97,15 @@ static StetOutcome deployment_read_link(Release *release, Bytes path, int64_t bu
   return size < 0 ? fail_with_errno(errno) : ok((Bytes){buffer, size});
 }
 
+static StetOutcome deployment_identify(Release *release, Bytes path,
+                                       StetOutcome ok(FileId result)) {
+  const char *location = c_path(path);
+  if (!location) return fail_with_errno(EINVAL);
+  struct stat status;
+  if (stat(location, &status) != 0) return fail_with_errno(errno);
+  return ok((FileId){status.st_dev, status.st_ino});
+}
+
 // The kernel won't list a deleted folder, though readdir hides that error. A link count of 0 would
 // be simpler, but not every file system keeps one for a folder.
 static StetOutcome deployment_is_deleted(Release *release, StetOutcome ok(bool result)) {

@@ -13,6 +13,7 @@ pub type Name = List<u8>
 
 pub type FileType = folder | link | other
 pub data Listed { name: Name, file_type: FileType }
+pub data FileId { device: Int, inode: Int }
 
 // The folder that was entered, which every other operation asks for. If the sandbox's process dies,
 // the next one starts somewhere else. But this is lost with it, and using it then ends the program.
@@ -33,6 +34,9 @@ pub port Deployment {
   // Returns what readlink put in a buffer of this size. It cuts a longer target short in silence.
   read_link(release: Release, path: [u8], buffer_size: Size) readonly -> List<u8>
     fails glue.LibraryError
+
+  // Says which file a path leads to, after following any links. It doesn't open it.
+  identify(release: Release, path: [u8]) readonly -> FileId fails glue.LibraryError
 
   // A listing can't tell, since readdir shows a deleted folder as an empty one.
   is_deleted(release: Release) readonly -> Bool fails glue.LibraryError

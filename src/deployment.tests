@@ -43,3 +43,11 @@ test "a name can't lead out of its folder" {
   expect Name.of(copy each("", ".", "..", "../a", "a/b", "a\0").bytes) is none
   expect Name.of(copy each("...", "..a", ".a", "a").bytes) is not none
 }
+
+test "a file is the same one by any path" {
+  release = Deployment.enter(grants.readable("testdata/release"))
+  version = Deployment.identify(release, "VERSION")
+  expect Deployment.identify(release, "bin/../VERSION") == version
+  expect Deployment.identify(release, "bin/app") != version
+  expect Deployment.identify(release, each("gone", "VERSION\0")) fails glue.LibraryError { .. }
+}

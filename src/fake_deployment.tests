@@ -2,7 +2,7 @@
 
 import glue
 import grants
-import ./deployment { Deployment, FileType, Listed, Release }
+import ./deployment { Deployment, FileId, FileType, Listed, Release }
 import ./survey { survey }
 import ./tree { Tree }
 
@@ -55,6 +55,8 @@ pub FakeDeployment is Deployment {
     link = @items.first_where(item => item.path.bytes == path) else panic("it was listed")
     link.target.bytes.first_items(buffer_size)
   }
+
+  fn identify(self, _release: Release, _path: [u8]) -> FileId { panic("a survey doesn't ask") }
 
   fn is_deleted(self, _release: Release) -> Bool { false }
 }

@@ -6,7 +6,7 @@ import system
 import ./audit { Audit, is_shippable }
 import ./deployment { Deployment, NotGranted }
 import ./evidence { is_faithful }
-import ./given { NotAPlace, read_places }
+import ./given { NotAPlace, UnsureSource, read_places }
 import ./report
 import ./survey { survey }
 
@@ -67,12 +67,12 @@ fn main() -> u8 {
     }
   }
 
-  // It looks the folder's name up just once, before it reads anything, even a FILE that could keep
-  // it waiting. So all of the answers are about the folder that the run began with.
+  // It enters the folder just once, before it reads anything, even a FILE that could keep it
+  // waiting. So all of the answers are about the folder that the run began with.
   claim Deployment.enter.calls.size <= 1
   claim before Deployment.list(_, _) { Deployment.enter returned _ }
   claim before Deployment.read_link(_, _, _) { Deployment.enter returned _ }
-  claim before read_places(_, _) { Deployment.enter returned _ }
+  claim before read_places(_, _, _, _) { Deployment.enter returned _ }
 
   // There's only a report if the folder was still there once all of it had been read.
   claim before report.print(_, _, _, _) { last Deployment.is_deleted returned false }
@@ -81,6 +81,7 @@ fn main() -> u8 {
 
   claim never uses Deployment.list except [survey]
   claim never uses Deployment.read_link except [survey]
+  claim never uses Deployment.identify except [read_places]
   claim never uses files except [Deployment, read_places]
 
   options = cli.read<Options>("linktrace") catch e { return cli.report(e) }
@@ -91,9 +92,13 @@ fn main() -> u8 {
     }
   }
 
-  places = read_places(options.allow, options.allow_from) catch e {
+  places = read_places(release, options.folder, options.allow, options.allow_from) catch e {
     return match e {
       NotAPlace(bad) => io.report(2, "linktrace: {system.unquoted_line(report.refusal(bad))}")
+      UnsureSource { file } => io.report(
+        2,
+        "linktrace: can't be sure that {file} is from the release that's being checked",
+      )
       io.Error(error) => io.report(2, "linktrace: can't read {error}")
     }
   }

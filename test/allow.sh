@@ -144,6 +144,25 @@ unused: /var/log
 passed: 0 sound links, 1 allowed
 END
 
+# A FILE that's named through FOLDER may be anywhere that its path leads, and may be a pipe too.
+mkdir -p own/config
+printf '../../shared\n/opt' > own/config/places
+check 0 own --allow-from own/config/places <<'END'
+unused: ../../shared
+unused: /opt
+
+passed: 0 sound links, 0 allowed
+END
+
+echo /opt/python > places
+mkfifo own/pipe
+timeout 60 cp places own/pipe &
+for file in own/../places own/pipe; do
+  printf 'unused: /opt/python\n\npassed: 0 sound links, 0 allowed\n' |
+    check 0 own --allow-from "$file"
+done
+check_refused '"own/places": no such file' own --allow-from own/places
+
 # What's in a place isn't looked at, so neither a loop nor a way on from there is noticed.
 mkdir -p site/release site/shared
 ln -s loop site/shared/loop

@@ -2,10 +2,10 @@
 # Checks what README.md says about which folders the sandbox lets the program read.
 set -eu
 
-# Usage: check EXIT_CODE FOLDER TEXT_IN_OUTPUT
+# Usage: check EXIT_CODE FOLDER TEXT_IN_OUTPUT [OPTION]
 check() {
   code=0
-  "$PROGRAM" "$2" > output 2>&1 || code=$?
+  "$PROGRAM" "$2" ${4:+"$4"} > output 2>&1 || code=$?
   cat output
   test "$code" = "$1"
   grep -qF "$3" output
@@ -58,4 +58,10 @@ if [ "$(id -u)" = 0 ]; then
   check 2 release/theirs "can't list release/theirs: Permission denied"
   mkdir release/theirs/open
   (cd release/theirs/open && check 2 . "can't list .: Permission denied")
+
+  # Nor can it vouch for a FILE in there, which has to be named some other way.
+  touch release/theirs/places
+  mkdir release/mine
+  check 2 release/mine "can't be sure" --allow-from=release/mine/../theirs/places
+  check 0 release/mine passed --allow-from=release/theirs/places
 fi
