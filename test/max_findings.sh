@@ -88,3 +88,77 @@ for zero in 0 00 +0 -0; do check 1 release --max-findings "$zero" < expected; do
 for earlier in 9 ten; do
   check 1 release --max-findings "$earlier" --max-findings 0 < expected
 done
+
+# A link that leaves is shown however late it comes.
+mkdir late
+ln -s gone late/a
+ln -s ../secret late/z
+check 1 late --max-findings 1 <<'END'
+dangling: a
+  1. a -> gone
+  gone doesn't exist
+
+outside: z
+  1. z -> ../secret
+  a ".." in the target of z steps out of the deployment folder
+  it leads to ../secret
+
+FAILED: 1 outside, 0 looping, 1 dangling, 0 unresolved, and 0 sound links
+END
+
+# One that comes early still counts toward N.
+mkdir both
+ln -s ../old both/a
+ln -s gone both/b
+ln -s c both/c
+ln -s ../secret both/z
+check 1 both --max-findings 1 <<'END'
+outside: a
+  1. a -> ../old
+  a ".." in the target of a steps out of the deployment folder
+  it leads to ../old
+
+outside: z
+  1. z -> ../secret
+  a ".." in the target of z steps out of the deployment folder
+  it leads to ../secret
+
+not shown: 2 findings
+FAILED: 2 outside, 1 looping, 1 dangling, 0 unresolved, and 0 sound links
+END
+
+check 1 both --allow ../old --max-findings 0 <<'END'
+allowed: a leads to ../old
+
+outside: z
+  1. z -> ../secret
+  a ".." in the target of z steps out of the deployment folder
+  it leads to ../secret
+
+not shown: 2 findings
+FAILED: 1 outside, 1 looping, 1 dangling, 0 unresolved, 1 allowed, and 0 sound links
+END
+
+# What's unresolved could hide a way out, so it's shown too.
+# Usage: make_too_deep NAME > FINDING
+make_too_deep() {
+  path=$(printf "$1/%.0s" $(seq 256))$1
+  mkdir -p "deep/$path"
+  printf 'unresolved: %s\n  %s is more than 256 folders deep\n\n' "$path" "$path"
+}
+
+make_too_deep d > findings
+check 1 deep --max-findings 0 <<END
+$(cat findings)
+
+FAILED: 0 outside, 0 looping, 0 dangling, 1 unresolved, and 0 sound links
+END
+
+make_too_deep e >> findings
+check 1 deep --max-findings 1 --allow ../shared <<END
+unused: ../shared
+
+$(cat findings)
+
+FAILED: 0 outside, 0 looping, 0 dangling, 2 unresolved, 0 allowed, and 0 sound links
+END
