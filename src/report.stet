@@ -3,34 +3,59 @@
 import io
 import ./audit { Allowed, Audit, Finding }
 import ./given { NotAPlace }
+import ./meaning { meaning }
 import ./places { Place }
-import ./tracing { Problem, Verdict, WayOut, max_hops, verdict }
+import ./tracing { Problem, Verdict, WayOut, max_hops, trace_entry, verdict }
 import ./tree { Gap, Id, Tree, child_path, max_folder_depth, max_path_bytes }
 
 pub fn print(tree: Tree, audit: Audit, counts_allowed: Bool, max_findings: Size?) fails io.Error {
   claim if fails { io.with_stdout failed _ }
 
-  // Only the findings past the limit are left out, and they're counted. The limit changes nothing
-  // else, so the last line is about the whole audit.
+  // The findings that the limit leaves out are counted. It changes nothing else, so the last line
+  // is about the whole audit.
   claim if succeeds {
-    total = audit.findings.size
-    kept = audit.findings[..min(max_findings else total, total)]
+    kept = positions_to_show(audit.findings, max_findings)
     io.printed()
       == audit.allowed.flat_map(link => allowed_line(tree, link).bytes)
         + audit.unused.flat_map(place => unused_line(place).bytes)
         + separator(audit).bytes
-        + kept.flat_map(finding => "{describe(tree, finding)}\n".bytes)
-        + not_shown_line(total - kept.size).bytes
+        + kept.flat_map(at => "{describe(tree, audit.findings[at])}\n".bytes)
+        + not_shown_line(audit.findings.size - kept.size).bytes
         + summary(audit, counts_allowed).bytes
   }
 
-  first_findings = audit.findings.first_items(max_findings else audit.findings.size)
+  positions = positions_to_show(audit.findings, max_findings)
   print_allowed(tree, audit.allowed)
   print_unused(audit.unused)
   io.with_stdout(add => add(separator(audit)))
-  print_findings(tree, first_findings)
-  io.with_stdout(add => add(not_shown_line(audit.findings.size - first_findings.size)))
+  print_findings(tree, audit.findings, positions)
+  io.with_stdout(add => add(not_shown_line(audit.findings.size - positions.size)))
   io.with_stdout(add => add(summary(audit, counts_allowed)))
+}
+
+// Every link that leaves is in the report, allowed or not, whatever the options are. So is every
+// entry that's unresolved, since it could hide one.
+pub proof fn no_way_out_is_hidden(
+  tree: Tree,
+  given: [Place],
+  max_findings: Size?,
+  id: Id,
+  depth: Int,
+) {
+  require id < tree.entries.size
+  claim if meaning(tree, id, depth).end is :outside(_) | :unknown
+      or trace_entry(tree, id).ending is :stops(problem) and verdict(problem) is :unresolved {
+    audit = Audit.of(tree, given)
+    (any link in audit.allowed { link.id == id })
+      or any at in positions_to_show(audit.findings, max_findings) { audit.findings[at].id == id }
+  }
+}
+
+fn positions_to_show(findings: [Finding], max_findings: Size?) -> List<Size> {
+  claim result.size == min(max_findings else findings.size, findings.size)
+  claim every index, at in result { at == index }
+
+  List.filled_by(min(max_findings else findings.size, findings.size), at => Size(at))
 }
 
 // Each list has a function of its own, which lets the prover follow its loop.
@@ -50,12 +75,13 @@ fn print_unused(unused: [Place]) fails io.Error {
   io.with_stdout(add => for place in unused { add(unused_line(place)) })
 }
 
-fn print_findings(tree: Tree, findings: [Finding]) fails io.Error {
+fn print_findings(tree: Tree, findings: [Finding], positions: [Size]) fails io.Error {
+  proved require every at in positions { at < findings.size }
   claim if succeeds {
-    io.printed() == findings.flat_map(finding => "{describe(tree, finding)}\n".bytes)
+    io.printed() == positions.flat_map(at => "{describe(tree, findings[at])}\n".bytes)
   }
 
-  io.with_stdout(add => for finding in findings { add("{describe(tree, finding)}\n") })
+  io.with_stdout(add => for at in positions { add("{describe(tree, findings[at])}\n") })
 }
 
 // Returns the verdict, a line for each hop and then the reason, each ending in a newline.

@@ -81,9 +81,12 @@ pub fn trace_entry(tree: Tree, id: Id) -> Trace {
     every depth: Int { not finishes(tree, id, depth) }
   }
 
-  // A link that gets out, in however many hops, is never sound.
+  // A link that gets out, in however many hops, is outside or unresolved. So is whatever meets
+  // something unknown.
   claim every depth: Int {
-    if meaning(tree, id, depth).end is :outside(_) { result.ending is :stops(_) }
+    if meaning(tree, id, depth).end is :outside(_) | :unknown {
+      result.ending is :stops(problem) and verdict(problem) is :outside | :unresolved
+    }
   }
 
   // A link that resolves in 40 hops always passes.
