@@ -21,8 +21,8 @@ None.
 9. A report is about the one folder that FOLDER led to when the run began, however it was named and
    whatever happens to that name or to the sandbox's process. A run that can't be sure of that
    fails.
-10. Every link that leaves is in the report, allowed or not. If `--max-findings` leaves out its
-    finding, it's still counted.
+10. Every link that leaves is named in the report, allowed or not, and so is everything unresolved,
+    whatever options are given. Being counted isn't enough.
 11. Whatever valid N `--max-findings` is given, the exit code and the last line are the same as
     without it.
 12. The findings that are shown, and the number not shown, add up to the findings that the last line

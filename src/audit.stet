@@ -2,7 +2,7 @@
 
 import ./meaning { meaning }
 import ./places { Place, Places, covers }
-import ./tracing { Problem, Trace, max_hops, trace_entry }
+import ./tracing { Problem, Trace, max_hops, trace_entry, verdict }
 import ./tree { Id, Tree }
 
 // A bad link, or an entry that couldn't be read and so may be one or hold one.
@@ -53,6 +53,17 @@ pub fn Audit.of(tree: Tree, given: [Place] = []) -> Audit {
 
   claim every finding in result.findings {
     trace_entry(tree, finding.id) == Trace { hops: finding.hops, ending: :stops(finding.problem) }
+  }
+
+  // Whatever gets out, or meets something unknown, is allowed, outside or unresolved.
+  claim every id in 0..tree.entries.size {
+    every depth: Int {
+      if meaning(tree, id, depth).end is :outside(_) | :unknown {
+        (any link in result.allowed { link.id == id }) or any finding in result.findings {
+          finding.id == id and verdict(finding.problem) is :outside | :unresolved
+        }
+      }
+    }
   }
 
   // A link is allowed exactly when it leaves for a destination that a place covers.

@@ -18,7 +18,8 @@ data Options {
   folder: cli.File,
   allow: List<cli.AnyText>,    // let links lead to this place outside, or below it
   allow_from: List<cli.File>,  // allow the place on each line of this file
-  max_findings: MaxFindings?,  // show only the first N findings, and count the rest
+  // show the first N findings, and any later one that's outside or unresolved
+  max_findings: MaxFindings?,
 }
 
 Options is cli.Cli {

@@ -43,19 +43,34 @@ pub proof fn no_way_out_is_hidden(
   depth: Int,
 ) {
   require id < tree.entries.size
-  claim if meaning(tree, id, depth).end is :outside(_) | :unknown
-      or trace_entry(tree, id).ending is :stops(problem) and verdict(problem) is :unresolved {
-    audit = Audit.of(tree, given)
-    (any link in audit.allowed { link.id == id })
-      or any at in positions_to_show(audit.findings, max_findings) { audit.findings[at].id == id }
+  claim if Audit.of(tree, given) returns audit {
+    if meaning(tree, id, depth).end is :outside(_) | :unknown or any finding in audit.findings {
+      finding.id == id and verdict(finding.problem) is :unresolved
+    } {
+      (any link in audit.allowed { link.id == id })
+        or any at in positions_to_show(audit.findings, max_findings) { audit.findings[at].id == id }
+    }
   }
 }
 
 fn positions_to_show(findings: [Finding], max_findings: Size?) -> List<Size> {
-  claim result.size == min(max_findings else findings.size, findings.size)
-  claim every index, at in result { at == index }
+  // It has the first N, and each later one that's outside or unresolved, once each and in order.
+  claim every at, finding in findings {
+    result.has(at)
+      == (at < (max_findings else findings.size)
+        or verdict(finding.problem) is :outside | :unresolved)
+  }
 
-  List.filled_by(min(max_findings else findings.size, findings.size), at => Size(at))
+  claim result.size <= findings.size and every at in result { at < findings.size }
+  claim every index in 1..result.size { result[index - 1] < result[index] }
+
+  limit = max_findings else findings.size
+  var positions = List<Size>()
+  for at, finding in findings {
+    if at < limit or verdict(finding.problem) is :outside | :unresolved { positions.push(at) }
+  }
+
+  positions
 }
 
 // Each list has a function of its own, which lets the prover follow its loop.

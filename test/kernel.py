@@ -110,7 +110,8 @@ def plain_report(folder, links, places=None, limit=None):
                 allowed[link] = destination
                 continue
             counts[verdict] += 1
-            if limit is None or sum(counts.values()) <= limit:
+            is_early = limit is None or sum(counts.values()) <= limit
+            if is_early or verdict in ("outside", "unresolved"):
                 report += f"{verdict}: {link}\n{''.join(hops)}  {reason}\n\n"
             else:
                 left_out += 1
@@ -172,11 +173,13 @@ def compare_with_limit(seed, folder, links, places, whole):
     plain = plain_report(folder, links, places, limit)
     assert run.stdout == plain, f"seed {seed}: expected\n{plain}\nand the report is\n{run.stdout}"
 
-    # Whatever the rules say, the limit mustn't change the outcome, or lose a finding.
+    # Whatever the rules say, the limit mustn't change the outcome, lose a finding or hide a way out.
     assert (run.returncode, run.stdout.splitlines()[-1]) == (whole.returncode, last_line), seed
     shown = len(re.findall(rf"^{verdict}: ", run.stdout, re.MULTILINE))
     left_out = sum(map(int, re.findall(r"^not shown: (\d+)", run.stdout, re.MULTILINE)))
     assert shown + left_out == total, (seed, limit)
+    way_out = re.compile(r"^(?:allowed|outside|unresolved): .*", re.MULTILINE)
+    assert way_out.findall(run.stdout) == way_out.findall(whole.stdout), (seed, limit)
     limited_runs["below" if limit < total else "at" if limit == total else "above"] += 1
 
 

@@ -90,5 +90,14 @@ failed='FAILED: 100,000 outside, 0 looping, 0 dangling, 0 unresolved, and 0 soun
 check 1 leaving "$failed" --max-findings=1000000
 test "$(wc -l < output)" = 500001
 check 1 leaving "$failed" --max-findings=3
-test "$(wc -l < output)" = 17
-test "$(sed -n 16p output)" = 'not shown: 99,997 findings'
+test "$(wc -l < output)" = 500001
+
+# One folder down, those links all dangle, which takes four lines. The one way out comes last.
+mkdir buried
+mv leaving buried
+ln -s ../secret buried/z
+failed='FAILED: 1 outside, 0 looping, 100,000 dangling, 0 unresolved, and 0 sound links'
+check 1 buried "$failed" --max-findings=3
+test "$(wc -l < output)" = 19
+test "$(sed -n 13p output)" = 'outside: z'
+test "$(sed -n 18p output)" = 'not shown: 99,997 findings'

@@ -21,6 +21,7 @@ check_refused() {
 
 "$PROGRAM" --help > help
 grep -q -e '--max-findings N .*first N findings' help
+grep -q 'outside or unresolved' help
 
 mkdir release
 echo x > release/app
@@ -74,12 +75,20 @@ dangling: a
 FAILED: 0 outside, 0 looping, 1 dangling, 0 unresolved, and 1 sound link
 END
 
-# A finding that's left out is still counted, whatever its verdict.
+# Only looping and dangling links are left out, and they're still counted.
 ln -s .. release/out
 ln -s loop release/loop
 ln -s "$(printf './%.0s' $(seq 1025))" release/long
 cat > expected <<'END'
-not shown: 4 findings
+unresolved: long
+  long has a target of more than 2048 bytes, which may be cut short
+
+outside: out
+  1. out -> ..
+  a ".." in the target of out steps out of the deployment folder
+  it leads to ..
+
+not shown: 2 findings
 FAILED: 1 outside, 1 looping, 1 dangling, 1 unresolved, and 1 sound link
 END
 for zero in 0 00 +0 -0; do check 1 release --max-findings "$zero" < expected; done
