@@ -44,7 +44,8 @@ None.
 - A place is used if it covers some link's destination, even if another place covers that too. A
   destination that names the place and then has a `..` doesn't use it.
 - Only the first bad place or unreadable FILE is reported. A FILE's lines are counted from 1,
-  skipped ones included, and spaces and a byte-order mark are part of a line.
+  skipped ones included, and spaces and a byte-order mark are part of a line. The last line needs no
+  newline. A socket as FILE may be refused, even as /dev/stdin.
 - A folder that can't be listed or entered, or is past a limit, is itself reported as unresolved,
   since it could hide a link. So is a link that reaches it.
 - Names are compared byte for byte, even on a disk that ignores case.

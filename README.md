@@ -30,9 +30,10 @@ Here a link seems to stay in `config`, but gets out through a linked directory:
 | unresolved | It takes over 40 hops (Linux's own limit), a target or the path of a link or folder below FOLDER is over 2,048 bytes, a folder is over 256 deep, or something can't be read. |
 
 It exits with 0 if every link is sound or allowed, and 1 if anything gets one of those verdicts. It
-exits with 2 if the folder can't be listed, the command line or a place is wrong, a FILE can't be
-read or the report can't be written. If it writes to a pipe whose reader has gone, it ends by
-SIGPIPE instead (141 in a shell).
+*refuses*, by exiting with 2 and saying why, if the folder can't be listed, the command line or a
+place is wrong, a FILE can't be read, or it meets one of the limits below. It exits with 2 as well
+if the report can't be written, but on a pipe whose reader has gone it ends by SIGPIPE (141 in a
+shell). A run that breaks down, as when the sandbox's process is killed, can exit with 101.
 
 ## Allowing places outside
 A link's *destination* is what's left to follow when tracing stops: the absolute target, or the
@@ -60,12 +61,20 @@ kept there may dangle, loop or lead on to anywhere. The same goes for a place th
 FOLDER, since tracing doesn't resume there.
 
 ## Keeping a long report short
-`--max-findings N` shows the first N findings, each of them whole. If that leaves any out, a line
-just above the last says how many.
+`--max-findings N` shows the first N findings, whatever their verdicts, and every later one that's
+outside or unresolved. Each is shown whole. If any are left out, a line just above the last says how
+many.
 
+    $ ln -s gone tmp/release/app
     $ out/linktrace tmp/release --max-findings 0
+    outside: config/key
+      1. config/key -> top/../secret
+      2. config/top -> ..
+      a ".." in the target of config/key steps out of the deployment folder
+      it leads to ../secret
+
     not shown: 1 finding
-    FAILED: 1 outside, 0 looping, 0 dangling, 0 unresolved, and 1 sound link
+    FAILED: 1 outside, 0 looping, 1 dangling, 0 unresolved, and 1 sound link
 
 - N is a whole number from 0 to 1,000,000, and anything else exits with 2. If the option is given
   twice, only the last one counts. Without it, every finding is shown.
@@ -76,15 +85,30 @@ just above the last says how many.
 None of the 40 hops are kept in reserve, and Linux also counts the links on the way to the folder.
 So a link of exactly 40 hops passes, but can't be opened as `current/link` if `current` is a link.
 
-What's in the folder mustn't change during the run, or a bad link may be missed with no warning. Its
-name may change: if `current` is moved on to another release, the run finishes the one that it
-began. The sandbox sets some limits too:
+What's in the folder mustn't change during the run, or a bad link may be missed with no warning. If the
+folder itself is gone by the time that it's been looked through, the run refuses. Its name may
+change: if `current` is moved on to another release, the run finishes the one that it began.
 
+A FILE that's written as FOLDER followed by more names, such as `current/places` for `current`,
+comes from the release that's being checked. `.` and empty names make no difference. If FOLDER has
+moved by the time that the FILE is opened, the run refuses. **A FILE that's spelled any other way is
+read from wherever it leads by then,** which may be another release. That includes an absolute path
+when FOLDER is relative, a link to `current/places`, and any part of a FILE's path that's outside
+the release, after a `..` or a link has taken it out.
+
+The sandbox sets some limits too:
+
+- It's given its folder as the program starts. If FOLDER moves in those first few milliseconds, the
+  run reports on one of the two releases, or refuses and says that FOLDER changed as the run began.
+  Run it again. A link that moves twice within an instant may get a refusal from Stet's runtime
+  instead, which speaks of "limits".
 - It refuses a FOLDER that contains your home folder, or is in /dev, /proc or /sys, and the run
   exits with 2. The home folder itself is checked as usual.
 - The same goes for a FOLDER with a line break in its name. Name it through a link instead.
 - Root has no special rights there. So a run as root can't read another user's folder of mode 700,
   and reports it as unresolved, or exits with 2 if it's FOLDER or above it. Run it as that user.
+- It has to be able to find a FILE that's named through FOLDER. So one that leads into such a
+  folder, or to /dev/stdin, is refused. Name it directly instead.
 
 ## How it works
 Sandboxed C (`src/deployment.c`) enters FOLDER, and from there lists folders and calls `readlink`.
@@ -107,7 +131,8 @@ The proofs say which lines the report has. What each line says is only tested, e
 - An entry is only unknown if it's past a limit, or the C code failed to read it.
 - It only asks about FOLDER, and about folders and links that were listed below it, within the
   limits. So it never goes through a link, unless one takes a folder's place during the run.
-  Nothing else in the program reads the disk, except to read a FILE.
+  Nothing else in the program reads the disk, except to find and read a FILE, and to ask whether
+  FOLDER has been deleted.
 
 **The tracer,** against the rules of path resolution in `src/meaning.stet`, which has no hop limit
 and shares no code with it:
@@ -122,6 +147,8 @@ and shares no code with it:
 **The places:**
 - Each place is an argument of `--allow` or a line of a FILE that isn't a comment, with only its `.`
   and empty names and a line's final carriage return dropped. Reading them opens only the FILEs.
+- A FILE that's found to be named through FOLDER is only read if it has the device and inode that
+  the C code gave for the rest of its path. Telling which are named that way is only tested.
 - A link is allowed exactly when it leaves within 40 hops, for a destination that has all of a
   place's names and then no `..`. Wherever the release is, such a destination really ends at or
   below that place, provided that it meets no other link after leaving the folder.
@@ -129,23 +156,28 @@ and shares no code with it:
 
 **The run:**
 - It enters the folder once, before it reads a FILE or anything in the folder. The proof doesn't
-  cover two other uses of the folder's name: the sandbox looks it up as the program starts, and a
-  FILE such as `current/places` is read from wherever `current` leads by then.
+  cover the sandbox, which looks the name up as the program starts.
+- There's only a report if the C code said, after the survey, that the folder hadn't been deleted.
 - Apart from `--help`, it exits with 0 only if every link in that tree is allowed, or resolves in 40
   hops without ever leaving it, and nothing in the tree is unknown.
-- Such a folder passes, unless it can't be entered or listed, the command line or a FILE is refused,
-  or the report can't be written.
+- Such a folder passes, unless it can't be entered or listed, it's been deleted, the command line or
+  a FILE is refused, or the report can't be written.
+- Every link that leaves is in the report, allowed or not, and so is everything unresolved, whatever
+  the options are.
 - The report has each allowed link once, and each unused place. Without `--max-findings` it has each
-  finding once too, so every link that leaves is in it. A finding has a line for each of its hops,
-  in order.
-- With `--max-findings N` it has just the first N findings, and a `not shown` line exactly when that
-  leaves some out. N changes nothing else in the report, or whether the folder passes.
+  finding once too. A finding has a line for each of its hops, in order.
+- With `--max-findings N` it has just the first N findings and the later ones that are outside or
+  unresolved, and a `not shown` line exactly when that leaves some out. N changes nothing else in
+  the report, or whether the folder passes.
 
 ## What's only tested
 - That the C code's answers match the disk. `test/entries.py` tries hidden and odd names, special
   files and a folder of 70,000 links. `test/faults.sh` builds the program on a failing disk, and
   breaks a listing at each of its calls in turn. `test/naming.py` moves and replaces the folder's
   name during a run.
+- What a run does when it's disturbed. `test/killing.py` kills the sandbox's process, and
+  `test/moving.py` and `test/own_places.py` move FOLDER, at random moments from start to finish.
+  `test/deleting.py` deletes it.
 - That those rules of resolution are Linux's. `test/kernel.py` compares the verdicts with the
   kernel's, on 500 random folders. It runs each again with places, and checks where each allowed
   link really ends.
@@ -162,7 +194,11 @@ and shares no code with it:
   tested when the tests run as root.
 
 ## What's checked at run time
-- The sandbox stops the C code from changing anything, and from opening a folder or file of yours
-  outside FOLDER. It doesn't limit which links `readlink` may read.
+- The sandbox stops the C code from changing anything, and from opening a folder or file outside
+  FOLDER, apart from the system's. **It can also read all of /usr (with /usr/local), /bin, /lib,
+  /lib64 and /nix/store,** its own code in `linktrace.foreign`, and a few files such as
+  /etc/localtime and /dev/urandom. It doesn't limit `readlink` or `stat`.
+- If the sandbox's process dies after entering FOLDER, the next question for it ends the run, with
+  101 and no report.
 - Each name that the C code lists is checked not to be empty, `.` or `..`, or to have a slash or a
   zero byte. One that does stops the run with a panic.

@@ -1,4 +1,6 @@
 # Reviews
+The bugs in both reviews below have been fixed, and their questions settled. README.md and NOTES.md
+say what holds today.
 
 ## 2027-01-06, at e0d0504
 One minor bug, which fails a sound release. No wrong verdict was found while the folder, its name

@@ -9,7 +9,8 @@ import ./tree { Gap, Id, Kind, Tree, child_path, max_folder_depth, max_path_byte
 // The extra byte tells the longest allowed target from one that was cut short.
 const buffer_size = max_path_bytes + 1
 
-// Fails if the release's own folder can't be listed. Trouble below it becomes an unknown entry.
+// Reads the folder that has been entered, and fails if that can't be listed. Trouble below it
+// becomes an unknown entry.
 pub fn survey(release: Release) -> Tree {
   claim if succeeds { is_faithful(result) }
   claim if fails {
