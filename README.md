@@ -85,8 +85,8 @@ many.
 None of the 40 hops are kept in reserve, and Linux also counts the links on the way to the folder.
 So a link of exactly 40 hops passes, but can't be opened as `current/link` if `current` is a link.
 
-What's in the folder mustn't change during the run, or a bad link may be missed with no warning. If the
-folder itself is gone by the time that it's been looked through, the run refuses. Its name may
+What's in the folder mustn't change during the run, or a bad link may be missed with no warning. If
+the folder itself is gone by the time that it's been looked through, the run refuses. Its name may
 change: if `current` is moved on to another release, the run finishes the one that it began.
 
 A FILE that's written as FOLDER followed by more names, such as `current/places` for `current`,
