@@ -49,6 +49,8 @@ and empty names are dropped, and nothing is canceled. A relative destination sta
 - `--allow PLACE` gives one place. `--allow-from FILE` gives one on each line, exactly as written,
   less a final carriage return, and skips empty lines and those that begin with `#`. Both may be
   repeated and mixed.
+- A FILE's last line needs no newline, so one that's cut short can allow more, as `/opt` does in
+  place of `/opt/python`. A socket as FILE may be refused, even as /dev/stdin.
 - Once its `.` and empty names are dropped, a place begins with `/` or a run of `..`, and goes on
   with one or more names, none of them `..`. So `/`, `../..`, `shared` and `../a/../b` are refused.
 - A link that would be outside is allowed if its own destination is a place, or a place followed by
@@ -77,7 +79,8 @@ many.
     FAILED: 1 outside, 0 looping, 1 dangling, 0 unresolved, and 1 sound link
 
 - N is a whole number from 0 to 1,000,000, and anything else exits with 2. If the option is given
-  twice, only the last one counts. Without it, every finding is shown.
+  twice, only the last one is read, so a bad N in the first isn't refused. Without it, every finding
+  is shown.
 - The whole folder is still checked, so the exit code and the last line don't change.
 - The `allowed:` and `unused:` lines aren't findings. They all stay, and don't count toward N.
 
