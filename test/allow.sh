@@ -1,30 +1,12 @@
 #!/bin/sh
 # Runs the built program with allowed places, and compares its whole output and its exit code.
 set -eu
-
-# Usage: check EXIT_CODE ARGUMENT... < EXPECTED_OUTPUT
-check() {
-  expected_code=$1
-  shift
-  code=0
-  "$PROGRAM" "$@" > output 2> errors < /dev/null || code=$?
-  cat errors
-  diff -u - output
-  test "$code" = "$expected_code"
-}
-
-# Usage: check_refused TEXT_IN_MESSAGE ARGUMENT...
-check_refused() {
-  message=$1
-  shift
-  check 2 "$@" < /dev/null
-  grep -qF -e "$message" errors
-}
+. "$(dirname "$0")/checks.sh"
 
 mkdir -p plain release/bin release/config
 echo x > plain/app
 
-check 0 plain --allow /opt//python/. --allow ./../../shared/ --allow ../../shared \
+check_whole_report 0 plain --allow /opt//python/. --allow ./../../shared/ --allow ../../shared \
   --allow '../my data' <<'END'
 unused: ../../shared
 unused: "../my data"
@@ -33,11 +15,11 @@ unused: /opt/python
 passed: 0 sound links, 0 allowed
 END
 
-check_refused "../.. isn't a place" plain --allow ../shared --allow ../..
+check_refusal_has "../.. isn't a place" plain --allow ../shared --allow ../..
 for place in / shared ../a/../b ./shared/ -x; do
-  check_refused "linktrace: $place isn't a place" plain --allow "$place"
+  check_refusal_has "linktrace: $place isn't a place" plain --allow "$place"
 done
-check_refused "\"\" isn't a place" plain --allow ''
+check_refusal_has "\"\" isn't a place" plain --allow ''
 
 ln -s python3 release/bin/python
 ln -s /opt/python/bin/python3 release/bin/python3
@@ -45,7 +27,8 @@ ln -s top/../../shared//key release/config/key
 ln -s .. release/config/top
 ln -s log/./app.log release/latest
 ln -s ../../shared/log/ release/log
-check 0 release --allow /opt/python --allow ../../shared --allow ../../shared/log <<'END'
+check_whole_report 0 release --allow /opt/python --allow ../../shared \
+  --allow ../../shared/log <<'END'
 allowed: bin/python leads to /opt/python/bin/python3
 allowed: bin/python3 leads to /opt/python/bin/python3
 allowed: config/key leads to ../../shared/key
@@ -59,7 +42,7 @@ rm release/bin/python release/bin/python3
 ln -s nothing release/gone
 ln -s ../../shared/log-old release/old
 ln -s log/../key release/up
-check 1 release --allow ../../shared/log --allow /opt/python <<'END'
+check_whole_report 1 release --allow ../../shared/log --allow /opt/python <<'END'
 allowed: latest leads to ../../shared/log/app.log
 allowed: log leads to ../../shared/log
 unused: /opt/python
@@ -93,7 +76,7 @@ latin=$(printf '/caf\351')
 stand_in=$(printf '/caf\364\217\273\251')
 mkdir bytes
 ln -s "$latin/a" "bytes/$(printf 'two\nlines')"
-check 0 bytes --allow "$latin" --allow "$stand_in" <<'END'
+check_whole_report 0 bytes --allow "$latin" --allow "$stand_in" <<'END'
 allowed: "two\x0alines" leads to "/caf\xe9/a"
 unused: "/caf\xf4\x8f\xbb\xa9"
 
@@ -104,7 +87,8 @@ END
 mkdir more
 printf '# Kept between releases\r\n../../shared\r\n\r\n/opt/python #3\r\n' > places.txt
 printf '../../shared/\n/var/log' > more/places.txt
-check 0 --allow-from places.txt --allow /etc/ssl --allow-from more/places.txt plain <<'END'
+check_whole_report 0 --allow-from places.txt --allow /etc/ssl \
+  --allow-from more/places.txt plain <<'END'
 unused: ../../shared
 unused: /etc/ssl
 unused: "/opt/python #3"
@@ -114,12 +98,12 @@ passed: 0 sound links, 0 allowed
 END
 
 printf '# Nothing yet\n\n' > places.txt
-echo 'passed: 0 sound links, 0 allowed' | check 0 plain --allow-from places.txt
+echo 'passed: 0 sound links, 0 allowed' | check_whole_report 0 plain --allow-from places.txt
 
 printf '# Places\n../shared\n\n/opt/../etc\n' > places.txt
-check_refused "places.txt, line 4: /opt/../etc isn't a place" plain --allow-from places.txt
-check_refused missing.txt plain --allow-from missing.txt
-check_refused more plain --allow-from more
+check_refusal_has "places.txt, line 4: /opt/../etc isn't a place" plain --allow-from places.txt
+check_refusal_has missing.txt plain --allow-from missing.txt
+check_refusal_has more plain --allow-from more
 
 # FILE may be anywhere, under any name, and may be a link, even in the folder, or a pipe.
 printf '/caf\351\n' > "more$latin"
@@ -131,12 +115,12 @@ allowed: "two\x0alines" leads to "/caf\xe9/a"
 passed: 0 sound links, 1 allowed
 END
 for file in "more$latin" "$PWD/linked.txt" bytes/places.txt; do
-  check 0 bytes --allow-from="$file" < expected
+  check_whole_report 0 bytes --allow-from="$file" < expected
 done
 cat linked.txt | "$PROGRAM" bytes --allow-from /dev/stdin | diff -u expected -
 
 ln -s ../more/places.txt plain/places.txt
-check 0 plain --allow ../more --allow-from plain/places.txt <<'END'
+check_whole_report 0 plain --allow ../more --allow-from plain/places.txt <<'END'
 allowed: places.txt leads to ../more/places.txt
 unused: ../../shared
 unused: /var/log
@@ -147,7 +131,7 @@ END
 # A FILE that's named through FOLDER may be anywhere that its path leads, and may be a pipe too.
 mkdir -p own/config
 printf '../../shared\n/opt' > own/config/places
-check 0 own --allow-from own/config/places <<'END'
+check_whole_report 0 own --allow-from own/config/places <<'END'
 unused: ../../shared
 unused: /opt
 
@@ -159,16 +143,16 @@ mkfifo own/pipe
 timeout 60 cp places own/pipe &
 for file in own/../places own/pipe; do
   printf 'unused: /opt/python\n\npassed: 0 sound links, 0 allowed\n' |
-    check 0 own --allow-from "$file"
+    check_whole_report 0 own --allow-from "$file"
 done
-check_refused '"own/places": no such file' own --allow-from own/places
+check_refusal_has '"own/places": no such file' own --allow-from own/places
 
 # What's in a place isn't looked at, so neither a loop nor a way on from there is noticed.
 mkdir -p site/release site/shared
 ln -s loop site/shared/loop
 ln -s /etc site/shared/on
 for name in gone loop on; do ln -s "../shared/$name" site/release; done
-check 0 site/release --allow ../shared <<'END'
+check_whole_report 0 site/release --allow ../shared <<'END'
 allowed: gone leads to ../shared/gone
 allowed: loop leads to ../shared/loop
 allowed: on leads to ../shared/on

@@ -1,23 +1,7 @@
 #!/bin/sh
 # Runs the built program with --max-findings, and compares its whole output and its exit code.
 set -eu
-
-# Usage: check EXIT_CODE ARGUMENT... < EXPECTED_OUTPUT
-check() {
-  expected_code=$1
-  shift
-  code=0
-  "$PROGRAM" "$@" > output 2> errors < /dev/null || code=$?
-  cat errors
-  diff -u - output
-  test "$code" = "$expected_code"
-}
-
-# Usage: check_refused ARGUMENT...
-check_refused() {
-  check 2 "$@" < /dev/null
-  grep -qF -e --max-findings errors
-}
+. "$(dirname "$0")/checks.sh"
 
 "$PROGRAM" --help > help
 grep -q -e '--max-findings N .*first N findings' help
@@ -25,8 +9,8 @@ grep -q 'outside or unresolved' help
 
 mkdir release
 echo x > release/app
-echo 'passed: 0 sound links' | check 0 --max-findings 1000000 release
-check 0 release --max-findings 0 --allow /opt/python --allow ../shared <<'END'
+echo 'passed: 0 sound links' | check_whole_report 0 --max-findings 1000000 release
+check_whole_report 0 release --max-findings 0 --allow /opt/python --allow ../shared <<'END'
 unused: ../shared
 unused: /opt/python
 
@@ -34,10 +18,10 @@ passed: 0 sound links, 0 allowed
 END
 
 for limit in 1000001 -1 ten '' ' 1' 1.5 1e3 0x10 1,000 1_000 18446744073709551617; do
-  check_refused release --max-findings "$limit"
-  check_refused release --max-findings="$limit"
+  check_refusal_has '--max-findings' release --max-findings "$limit"
+  check_refusal_has '--max-findings' release --max-findings="$limit"
 done
-check_refused release --max-findings
+check_refusal_has '--max-findings' release --max-findings
 
 ln -s store/a release/a
 ln -s a release/b
@@ -45,7 +29,7 @@ ln -s c release/c
 ln -s store/d release/d
 ln -s ../../shared/log release/log
 ln -s app release/start
-check 1 release --allow ../../shared --max-findings 2 <<'END'
+check_whole_report 1 release --allow ../../shared --max-findings 2 <<'END'
 allowed: log leads to ../../shared/log
 
 dangling: a
@@ -62,12 +46,12 @@ FAILED: 0 outside, 1 looping, 3 dangling, 0 unresolved, 1 allowed, and 1 sound l
 END
 
 rm release/b release/c release/d release/log
-check 1 release --max-findings 0 <<'END'
+check_whole_report 1 release --max-findings 0 <<'END'
 not shown: 1 finding
 FAILED: 0 outside, 0 looping, 1 dangling, 0 unresolved, and 1 sound link
 END
 
-check 1 release --max-findings 0 --max-findings 1 <<'END'
+check_whole_report 1 release --max-findings 0 --max-findings 1 <<'END'
 dangling: a
   1. a -> store/a
   store doesn't exist
@@ -91,18 +75,18 @@ outside: out
 not shown: 2 findings
 FAILED: 1 outside, 1 looping, 1 dangling, 1 unresolved, and 1 sound link
 END
-for zero in 0 00 +0 -0; do check 1 release --max-findings "$zero" < expected; done
+for zero in 0 00 +0 -0; do check_whole_report 1 release --max-findings "$zero" < expected; done
 
 # Only the last N is read, even if an earlier one is larger or wrong.
 for earlier in 9 ten; do
-  check 1 release --max-findings "$earlier" --max-findings 0 < expected
+  check_whole_report 1 release --max-findings "$earlier" --max-findings 0 < expected
 done
 
 # A link that leaves is shown however late it comes.
 mkdir late
 ln -s gone late/a
 ln -s ../secret late/z
-check 1 late --max-findings 1 <<'END'
+check_whole_report 1 late --max-findings 1 <<'END'
 dangling: a
   1. a -> gone
   gone doesn't exist
@@ -121,7 +105,7 @@ ln -s ../old both/a
 ln -s gone both/b
 ln -s c both/c
 ln -s ../secret both/z
-check 1 both --max-findings 1 <<'END'
+check_whole_report 1 both --max-findings 1 <<'END'
 outside: a
   1. a -> ../old
   a ".." in the target of a steps out of the deployment folder
@@ -136,7 +120,7 @@ not shown: 2 findings
 FAILED: 2 outside, 1 looping, 1 dangling, 0 unresolved, and 0 sound links
 END
 
-check 1 both --allow ../old --max-findings 0 <<'END'
+check_whole_report 1 both --allow ../old --max-findings 0 <<'END'
 allowed: a leads to ../old
 
 outside: z
@@ -157,14 +141,14 @@ make_too_deep() {
 }
 
 make_too_deep d > findings
-check 1 deep --max-findings 0 <<END
+check_whole_report 1 deep --max-findings 0 <<END
 $(cat findings)
 
 FAILED: 0 outside, 0 looping, 0 dangling, 1 unresolved, and 0 sound links
 END
 
 make_too_deep e >> findings
-check 1 deep --max-findings 1 --allow ../shared <<END
+check_whole_report 1 deep --max-findings 1 --allow ../shared <<END
 unused: ../shared
 
 $(cat findings)

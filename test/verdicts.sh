@@ -1,20 +1,7 @@
 #!/bin/sh
 # Runs the built program on real folders, and compares its whole output and its exit code.
 set -eu
-
-# The runtime prints this line in a development build only, so it isn't compared.
-development_hint="src.deployment: it can't use gone, which didn't exist when the program started"
-
-# Usage: check EXIT_CODE ARGUMENT... < EXPECTED_OUTPUT
-check() {
-  expected_code=$1
-  shift
-  code=0
-  "$PROGRAM" "$@" > output 2>&1 < /dev/null || code=$?
-  sed -i "/^$development_hint\$/d" output
-  diff -u - output
-  test "$code" = "$expected_code"
-}
+. "$(dirname "$0")/checks.sh"
 
 mkdir -p release/lib release/config
 touch release/lib/libapp.so.1 secret
@@ -27,7 +14,7 @@ ln -s release current
 
 # The folder itself may be named through a link.
 for folder in release release/ current "$PWD/release"; do
-  echo 'passed: 4 sound links' | check 0 "$folder"
+  echo 'passed: 4 sound links' | check_whole_report 0 "$folder"
 done
 
 ln -s top/../secret release/config/key
@@ -36,7 +23,7 @@ ln -s libold.so.1 release/lib/libold.so
 ln -s pong release/ping
 ln -s ping release/pong
 ln -s "$(printf 'gone\377')" "release/$(printf 'two\nlines')"
-check 1 release <<'END'
+check_whole_report 1 release <<'END'
 outside: config/key
   1. config/key -> top/../secret
   2. config/top -> ..
@@ -73,7 +60,7 @@ END
 mkdir -p hidden/node_modules/.bin
 ln -s ../../../tool hidden/node_modules/.bin/tool
 ln -s ../env hidden/.env
-check 1 hidden <<'END'
+check_whole_report 1 hidden <<'END'
 outside: .env
   1. .env -> ../env
   a ".." in the target of .env steps out of the deployment folder
@@ -92,7 +79,7 @@ mkdir long
 longest=$(printf './%.0s' $(seq 1024))
 ln -s "$longest" long/fits
 ln -s "$longest./.." long/cut
-check 1 long <<'END'
+check_whole_report 1 long <<'END'
 unresolved: cut
   cut has a target of more than 2048 bytes, which may be cut short
 
@@ -103,12 +90,12 @@ END
 for folder in "$(printf 'caf\351\200')" "$(printf 'caf\364\217\273\251')"; do
   mkdir "$folder"
   ln -s . "$folder/here"
-  echo 'passed: 1 sound link' | check 0 "$folder"
+  echo 'passed: 1 sound link' | check_whole_report 0 "$folder"
 done
 
-echo "linktrace: can't list gone: No such file or directory" | check 2 gone
-echo "linktrace: can't list secret: Not a directory" | check 2 secret
-echo "linktrace: too few arguments for FOLDER: expected 1 (see --help)" | check 2
+check_whole_refusal "can't list gone: No such file or directory" gone
+check_whole_refusal "can't list secret: Not a directory" secret
+check_whole_refusal "too few arguments for FOLDER: expected 1 (see --help)"
 
 # A run whose report was lost doesn't pass.
 mkdir empty
