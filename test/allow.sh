@@ -97,6 +97,20 @@ unused: /var/log
 passed: 0 sound links, 0 allowed
 END
 
+# Unused places are sorted before they're quoted.
+printf '/é\n/a\\b\n/a/b\n/a-b\n/a"b\n/a b\n/a\tb\n' > places.txt
+check_whole_report 0 plain --allow-from places.txt <<'END'
+unused: "/a\x09b"
+unused: "/a b"
+unused: "/a\"b"
+unused: /a-b
+unused: /a/b
+unused: "/a\\b"
+unused: /é
+
+passed: 0 sound links, 0 allowed
+END
+
 printf '# Nothing yet\n\n' > places.txt
 echo 'passed: 0 sound links, 0 allowed' | check_whole_report 0 plain --allow-from places.txt
 
@@ -133,6 +147,16 @@ mkdir -p own/config
 printf '../../shared\n/opt' > own/config/places
 check_whole_report 0 own --allow-from own/config/places <<'END'
 unused: ../../shared
+unused: /opt
+
+passed: 0 sound links, 0 allowed
+END
+
+mkdir own-old
+echo /opt > own/config/places
+echo ../shared > own-old/places
+check_whole_report 0 ./own/ --allow-from own//config/./places --allow-from own-old/places <<'END'
+unused: ../shared
 unused: /opt
 
 passed: 0 sound links, 0 allowed

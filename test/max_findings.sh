@@ -10,6 +10,7 @@ grep -q 'outside or unresolved' help
 mkdir release
 echo x > release/app
 echo 'passed: 0 sound links' | check_whole_report 0 --max-findings 1000000 release
+echo 'passed: 0 sound links' | check_whole_report 0 release --max-findings ten --max-findings +007
 check_whole_report 0 release --max-findings 0 --allow /opt/python --allow ../shared <<'END'
 unused: ../shared
 unused: /opt/python

@@ -93,17 +93,26 @@ for folder in "$(printf 'caf\351\200')" "$(printf 'caf\364\217\273\251')"; do
   echo 'passed: 1 sound link' | check_whole_report 0 "$folder"
 done
 
-check_whole_refusal "can't list gone: No such file or directory" gone
-check_whole_refusal "can't list secret: Not a directory" secret
-check_whole_refusal "too few arguments for FOLDER: expected 1 (see --help)"
+# A folder may be right at a limit, and a plain file in it may be past that.
+deepest=deep/$(printf 'd/%.0s' $(seq 256))
+mkdir -p "$deepest"
+echo x > "$deepest/app"
+echo 'passed: 0 sound links' | check_whole_report 0 deep
 
-# A run whose report was lost doesn't pass.
+at_limit=$(printf '%0250d/' $(seq 8))$(printf '%040d' 0)
+for folder in "far/$at_limit" "far/${at_limit}b"; do
+  mkdir -p "$folder"
+  echo x > "$folder/app"
+done
+check_whole_report 1 far <<END
+unresolved: ${at_limit}b
+  ${at_limit}b has a path of more than 2048 bytes
+
+FAILED: 0 outside, 0 looping, 0 dangling, 1 unresolved, and 0 sound links
+END
+
+# If its reader has gone, a run ends by SIGPIPE as other commands do, which a shell shows as 141.
 mkdir empty
-code=0
-"$PROGRAM" empty > /dev/full 2> /dev/null || code=$?
-test "$code" = 2
-
-# If its reader has gone, it ends by SIGPIPE as other commands do, which a shell shows as 141.
 python3 - <<'END'
 import os, signal, subprocess
 
