@@ -5,6 +5,7 @@ import ./audit { Allowed, Audit, Finding }
 import ./given { NotAPlace }
 import ./meaning { meaning }
 import ./places { Place }
+import ./quoting { quoted }
 import ./tracing { Problem, Verdict, WayOut, max_hops, trace_entry, verdict }
 import ./tree { Gap, Id, Tree, child_path, max_folder_depth, max_path_bytes }
 
@@ -129,15 +130,15 @@ pub fn summary(audit: Audit, counts_allowed: Bool = false) -> Text {
 
 pub fn refusal(bad: NotAPlace) -> Text {
   rule = `it has to begin with "/" or a run of "..", and go on with names other than ".."`
-  line = if bad.line is some(at) { "{shown(at.file)}, line {at.number}: " } else { "" }
-  "{line}{shown(bad.written)} isn't a place: {rule}"
+  line = if bad.line is some(at) { "{quoted(at.file)}, line {at.number}: " } else { "" }
+  "{line}{quoted(bad.written)} isn't a place: {rule}"
 }
 
 fn allowed_line(tree: Tree, link: Allowed) -> Text {
-  "allowed: {shown_path(tree, link.id)} leads to {shown(link.destination)}\n"
+  "allowed: {quoted_path(tree, link.id)} leads to {quoted(link.destination)}\n"
 }
 
-fn unused_line(place: [u8]) -> Text { "unused: {shown(place)}\n" }
+fn unused_line(place: [u8]) -> Text { "unused: {quoted(place)}\n" }
 
 fn separator(audit: Audit) -> Text {
   if audit.allowed.is_empty() and audit.unused.is_empty() { "" } else { "\n" }
@@ -151,31 +152,31 @@ fn not_shown_line(count: Size) -> Text {
 }
 
 fn heading(tree: Tree, finding: Finding) -> Text {
-  "{verdict(finding.problem)}: {shown_path(tree, finding.id)}\n"
+  "{verdict(finding.problem)}: {quoted_path(tree, finding.id)}\n"
 }
 
 fn hop_line(tree: Tree, number: Int, hop: Id) -> Text {
   :link(target) = tree.entries[hop].kind else panic("only a link is a hop")
-  "  {number}. {shown_path(tree, hop)} -> {shown(target)}\n"
+  "  {number}. {quoted_path(tree, hop)} -> {quoted(target)}\n"
 }
 
 fn reason(tree: Tree, problem: Problem) -> Text {
   match problem {
     :leaves(way_out, destination) =>
-      "{way_out_reason(tree, way_out)}\n  it leads to {shown(destination)}"
-    :comes_back_to(link) => "this comes back to {shown_path(tree, link)}, which isn't resolved yet"
+      "{way_out_reason(tree, way_out)}\n  it leads to {quoted(destination)}"
+    :comes_back_to(link) => "this comes back to {quoted_path(tree, link)}, which isn't resolved yet"
     :empty_target => "an empty target names nothing"
-    :missing(folder, name) => "{shown(child_path(tree.path(folder), name))} doesn't exist"
-    :not_a_folder(id) => "{shown_path(tree, id)} isn't a folder"
+    :missing(folder, name) => "{quoted(child_path(tree.path(folder), name))} doesn't exist"
+    :not_a_folder(id) => "{quoted_path(tree, id)} isn't a folder"
     :too_many_hops => "this takes more than {max_hops} hops"
-    :unknown(id, gap) => "{shown_path(tree, id)} {gap_reason(gap)}"
+    :unknown(id, gap) => "{quoted_path(tree, id)} {gap_reason(gap)}"
   }
 }
 
 fn way_out_reason(tree: Tree, way_out: WayOut) -> Text {
   match way_out {
     :steps_above_root(link) =>
-      "a \"..\" in the target of {shown_path(tree, link)} steps out of the deployment folder"
+      "a \"..\" in the target of {quoted_path(tree, link)} steps out of the deployment folder"
     :absolute_target => "an absolute target names a place on the machine, not in what is shipped"
   }
 }
@@ -189,22 +190,4 @@ fn gap_reason(gap: Gap) -> Text {
   }
 }
 
-fn shown_path(tree: Tree, id: Id) -> Text { shown(tree.path(id)) }
-
-// Quotes and escapes a path unless it's one plain word, so that a name can't forge a line of the
-// report or send commands to the terminal.
-fn shown(path: [u8]) -> Text {
-  var text = "", at = 0
-  while at < path.size {
-    if path.decode_char(at) is some((char, size)) and not char.is_unsafe_to_print() {
-      if char is '"' | '\\' { text.push('\\') }
-      text.push_char(char)
-      at += size
-    } else {
-      text.add("\\x{path[at].hex(2)}")
-      at += 1
-    }
-  }
-
-  if text.is_empty() or text.has(' ') or text.has('\\') { "\"{text}\"" } else { text }
-}
+fn quoted_path(tree: Tree, id: Id) -> Text { quoted(tree.path(id)) }

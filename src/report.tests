@@ -99,18 +99,3 @@ test "the summary counts each verdict" {
 expect not_shown_line(0) == ""
 expect not_shown_line(1) == "not shown: 1 finding\n"
 expect not_shown_line(1497) == "not shown: 1,497 findings\n"
-
-expect shown("lib/café.so") == "lib/café.so"
-expect shown("") == `""`
-expect shown("a -> b") == `"a -> b"`
-expect shown("a\npassed") == `"a\x0apassed"`
-expect shown(`"\x0a`) == `"\"\\x0a"`
-expect shown([0x1b, 0xff]) == `"\x1b\xff"`
-
-test "no name puts an unsafe character in the report" (path: List<u8>) {
-  for char in shown(path).chars { expect not char.is_unsafe_to_print() }
-}
-
-test "different names never look the same" (a: List<u8>, b: List<u8>) {
-  expect (shown(a) == shown(b)) == (a == b)
-}
