@@ -1,12 +1,10 @@
 import cli
-import glue
 import grants
-import io
-import system
 import ./audit { Audit, is_shippable }
-import ./deployment { Deployment, NotGranted }
+import ./deployment { Deployment }
 import ./evidence { is_faithful }
-import ./given { NotAPlace, UnsureSource, read_places }
+import ./given { read_places }
+import ./refusal { Deleted, IncompleteReport, refuse_on_failure }
 import ./report
 import ./survey { survey }
 
@@ -61,10 +59,10 @@ fn main() -> u8 {
 
   // The only limit on its findings is the one that was asked for, and it has no say in whether the
   // last line counts allowed links.
-  claim before report.print(_, _, with_allowed, limit) {
+  claim before report.print(_, _, counts_allowed, limit) {
     any cli.read<Options> returned options {
       limit == options.max_findings
-        and with_allowed == (options.allow.size + options.allow_from.size > 0)
+        and counts_allowed == (options.allow.size + options.allow_from.size > 0)
     }
   }
 
@@ -86,48 +84,21 @@ fn main() -> u8 {
   claim never uses files except [Deployment, read_places]
 
   options = cli.read<Options>("linktrace") catch e { return cli.report(e) }
-  release = Deployment.enter(grants.readable(options.folder.path())) catch e {
-    return match e {
-      NotGranted(_) => report_not_granted(options.folder)
-      glue.LibraryError(error) => report_unlisted(options.folder, error)
-    }
-  }
+  refuse_on_failure(options.folder, () => check_release(options))
+}
 
-  places = read_places(release, options.folder, options.allow, options.allow_from) catch e {
-    return match e {
-      NotAPlace(bad) => io.report(2, "linktrace: {system.unquoted_line(report.refusal(bad))}")
-      UnsureSource { file } => io.report(
-        2,
-        "linktrace: can't be sure that {file} is from the release that's being checked",
-      )
-      io.Error(error) => io.report(2, "linktrace: can't read {error}")
-    }
-  }
-
-  tree = survey(release) catch e { return report_unlisted(options.folder, e) }
-  is_deleted = Deployment.is_deleted(release) catch e { return report_unlisted(options.folder, e) }
-  if is_deleted {
-    return io.report(2, "linktrace: {options.folder} was deleted during the run")
-  }
+// Prints the report, and returns the exit code.
+fn check_release(options: Options) -> u8 {
+  release = Deployment.enter(grants.readable(options.folder.path()))
+  places = read_places(release, options.folder, options.allow, options.allow_from)
+  tree = survey(release)
+  if Deployment.is_deleted(release) { fail Deleted {} }
 
   audit = Audit.of(tree, places)
   counts_allowed = not options.allow.is_empty() or not options.allow_from.is_empty()
-  report.print(tree, audit, counts_allowed, options.max_findings) catch e {
-    return io.report(2, "linktrace: the report is incomplete: {e}")
+  report.print(tree, audit, counts_allowed, options.max_findings) catch error {
+    fail IncompleteReport { error }
   }
 
   if audit.passes() { 0 } else { 1 }
-}
-
-fn report_unlisted(folder: cli.File, error: glue.LibraryError) -> u8 {
-  io.report(2, "linktrace: can't list {folder}: {system.unquoted_line(error.message)}")
-}
-
-// The sandbox looks the name up before main starts, and can't be given one that has a line break.
-fn report_not_granted(folder: cli.File) -> u8 {
-  if folder.text().has('\n') {
-    io.report(2, "linktrace: can't list {folder}: its name has a line break")
-  } else {
-    io.report(2, "linktrace: {folder} changed as the run began")
-  }
 }

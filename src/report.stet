@@ -2,7 +2,6 @@
 
 import io
 import ./audit { Allowed, Audit, Finding }
-import ./given { NotAPlace }
 import ./meaning { meaning }
 import ./places { Place }
 import ./quoting { quoted }
@@ -126,12 +125,6 @@ pub fn summary(audit: Audit, counts_allowed: Bool = false) -> Text {
   })
 
   "FAILED: {counts.join(", ")}{allowed}, and {sound}\n"
-}
-
-pub fn refusal(bad: NotAPlace) -> Text {
-  rule = `it has to begin with "/" or a run of "..", and go on with names other than ".."`
-  line = if bad.line is some(at) { "{quoted(at.file)}, line {at.number}: " } else { "" }
-  "{line}{quoted(bad.written)} isn't a place: {rule}"
 }
 
 fn allowed_line(tree: Tree, link: Allowed) -> Text {
