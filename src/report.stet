@@ -2,10 +2,10 @@
 
 import io
 import ./audit { Allowed, Audit, Finding }
-import ./meaning { meaning }
 import ./places { Place }
 import ./quoting { quoted }
-import ./tracing { Problem, Verdict, WayOut, max_hops, trace_entry, verdict }
+import ./selection { positions_to_show }
+import ./tracing { Problem, Verdict, WayOut, max_hops, verdict }
 import ./tree { Gap, Id, Tree, child_path, max_folder_depth, max_path_bytes }
 
 pub fn print(tree: Tree, audit: Audit, counts_allowed: Bool, max_findings: Size?) fails io.Error {
@@ -14,13 +14,13 @@ pub fn print(tree: Tree, audit: Audit, counts_allowed: Bool, max_findings: Size?
   // The findings that the limit leaves out are counted. It changes nothing else, so the last line
   // is about the whole audit.
   claim if succeeds {
-    kept = positions_to_show(audit.findings, max_findings)
+    positions = positions_to_show(audit.findings, max_findings)
     io.printed()
       == audit.allowed.flat_map(link => allowed_line(tree, link).bytes)
         + audit.unused.flat_map(place => unused_line(place).bytes)
         + separator(audit).bytes
-        + kept.flat_map(at => "{describe(tree, audit.findings[at])}\n".bytes)
-        + not_shown_line(audit.findings.size - kept.size).bytes
+        + positions.flat_map(at => "{describe(tree, audit.findings[at])}\n".bytes)
+        + not_shown_line(audit.findings.size - positions.size).bytes
         + summary(audit, counts_allowed).bytes
   }
 
@@ -31,46 +31,6 @@ pub fn print(tree: Tree, audit: Audit, counts_allowed: Bool, max_findings: Size?
   print_findings(tree, audit.findings, positions)
   io.with_stdout(add => add(not_shown_line(audit.findings.size - positions.size)))
   io.with_stdout(add => add(summary(audit, counts_allowed)))
-}
-
-// Every link that leaves is in the report, allowed or not, whatever the options are. So is every
-// entry that's unresolved, since it could hide one.
-pub proof fn no_way_out_is_hidden(
-  tree: Tree,
-  given: [Place],
-  max_findings: Size?,
-  id: Id,
-  depth: Int,
-) {
-  require id < tree.entries.size
-  claim if Audit.of(tree, given) returns audit {
-    if meaning(tree, id, depth).end is :outside(_) | :unknown or any finding in audit.findings {
-      finding.id == id and verdict(finding.problem) is :unresolved
-    } {
-      (any link in audit.allowed { link.id == id })
-        or any at in positions_to_show(audit.findings, max_findings) { audit.findings[at].id == id }
-    }
-  }
-}
-
-fn positions_to_show(findings: [Finding], max_findings: Size?) -> List<Size> {
-  // It has the first N, and each later one that's outside or unresolved, once each and in order.
-  claim every at, finding in findings {
-    result.has(at)
-      == (at < (max_findings else findings.size)
-        or verdict(finding.problem) is :outside | :unresolved)
-  }
-
-  claim result.size <= findings.size and every at in result { at < findings.size }
-  claim every index in 1..result.size { result[index - 1] < result[index] }
-
-  limit = max_findings else findings.size
-  var positions = List<Size>()
-  for at, finding in findings {
-    if at < limit or verdict(finding.problem) is :outside | :unresolved { positions.push(at) }
-  }
-
-  positions
 }
 
 // Each list has a function of its own, which lets the prover follow its loop.
