@@ -5,7 +5,8 @@ import glue
 import io
 import system
 import ./deployment { NotGranted }
-import ./given { NotAPlace, UnsureSource }
+import ./given { NotAPlace }
+import ./own_file { UnsureSource }
 import ./quoting { quoted }
 
 // The folder was gone by the time that it had been looked through.
