@@ -32,6 +32,10 @@ static const char *c_path(Bytes path) {
 static StetOutcome fail_with_errno(int error) { return stet_fail("%s", strerror(error)); }
 
 // A Release is the working folder's DIR.
+//
+// `list`, `read_link` and `identify` take one and never use it, since their paths start from the
+// working folder. They still need it. If this process dies, the next one starts in another folder,
+// and it's passing the lost Release that ends the run before they can answer about that one.
 static void deployment_free_Release(Release *release) { closedir((DIR *)release); }
 
 // The sandbox refuses the working folder with the same error as its permissions, or those of one

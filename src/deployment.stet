@@ -1,5 +1,6 @@
-// The program's only view of the disk. deployment.c answers the port from a sandbox, and decides
-// nothing.
+// The program's only way to list folders and read links. deployment.c answers the port from a
+// sandbox, and decides nothing. Outside the sandbox, given.stet and own_file.stet open each FILE of
+// --allow-from, and own_file.stet looks at where FOLDER's name leads by then.
 //
 // A `path` is relative to the folder that was entered, and is empty for that folder itself. Paths,
 // names and targets are bytes, since they needn't be UTF-8.

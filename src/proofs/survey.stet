@@ -1,4 +1,4 @@
-// Terms and lemmas that show that what the survey has read stays in the tree as it grows.
+// A term for the claims that what the survey has read stays in the tree as it grows.
 part of survey
 
 // Whether the only change to the entries that were there before is to this folder's children.
