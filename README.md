@@ -176,10 +176,10 @@ and shares no code with it:
 ## What's only tested
 - That the C code's answers match the disk. `test/entries.py` tries hidden and odd names, special
   files and a folder of 70,000 links. `test/faults.sh` builds the program on a failing disk, and
-  breaks a listing at each of its calls in turn. `test/naming.py` moves and replaces the folder's
+  breaks a listing at each of its calls in turn. `test/moving_midway.py` moves and replaces the folder's
   name during a run.
 - What a run does when it's disturbed. `test/killing.py` kills the sandbox's process, and
-  `test/moving.py` and `test/own_places.py` move FOLDER, at random moments from start to finish.
+  `test/moving_at_start.py` and `test/own_places.py` move FOLDER, at random moments from start to finish.
   `test/deleting.py` deletes it.
 - That those rules of resolution are Linux's. `test/kernel.py` compares the verdicts with the
   kernel's, on 500 random folders. It runs each again with places, and checks where each allowed

@@ -3,7 +3,7 @@
 import itertools
 import os
 
-from runs import exchange, finish, moments, run_disturbed, run_held, start
+from runs import finish, keep_moving, moments, move_once, run_disturbed, run_held, start
 
 
 def make_release(folder, link, place):
@@ -26,7 +26,7 @@ os.symlink("B", "next")
 arguments = ["current", "--allow-from", "current/places"]
 undisturbed = finish(start(*arguments))
 assert undisturbed[0] == 1 and undisturbed[1].startswith("unused: /b\n"), undisturbed
-outcome = run_held(arguments, lambda run: exchange("current", "next"))
+outcome = run_held(arguments, move_once("current", "next"))
 assert outcome in [undisturbed, refusal("current/places")], outcome
 
 # The same goes for any spelling of the two, and any way from FOLDER to the file, even one that
@@ -43,20 +43,14 @@ for name, other in [("current", "next"), ("A", "B")]:
         arguments = [folder, "--allow-from", file]
         undisturbed = finish(start(*arguments))
         assert undisturbed[0] == 1 and "\noutside: l\n" in undisturbed[1], (arguments, undisturbed)
-        outcome = run_held(arguments, lambda run: exchange(name, other))
+        outcome = run_held(arguments, move_once(name, other))
         assert outcome in [undisturbed, refusal(file)], (arguments, outcome)
-
-
-def keep_moving(run):
-    while run.poll() is None:
-        exchange(name, other)
-
 
 # The name may move at any moment, and may move back.
 for name, other in [("current", "next"), ("A", "B")]:
     reports = [finish(start(release, "--allow-from", f"{release}/places"))[:2] for release in "AB"]
     arguments = [name, "--allow-from", f"{name}/places"]
-    for move in [lambda run: exchange(name, other), keep_moving]:
+    for move in [move_once, keep_moving]:
         for delay in moments(250, arguments):
-            outcome = run_disturbed(arguments, delay, move)
+            outcome = run_disturbed(arguments, delay, move(name, other))
             assert outcome[:2] in [*reports, (2, "")], (arguments, outcome)

@@ -1,11 +1,16 @@
-"""Helpers for the scripts that disturb a run while it's under way."""
+"""Helpers for the scripts that disturb a run while it's under way.
+
+Each run_ function disturbs it at a different point, and returns the outcome as `finish` does.
+"""
 import ctypes
 import os
 import random
+import select
 import subprocess
 import time
 
 AT_FDCWD = -100
+IN_ACCESS = 0x01
 RENAME_EXCHANGE = 2
 libc = ctypes.CDLL(None, use_errno=True)
 
@@ -14,6 +19,19 @@ def exchange(first, second):
     """Swaps two names in one step, so that neither is ever missing."""
     result = libc.renameat2(AT_FDCWD, first.encode(), AT_FDCWD, second.encode(), RENAME_EXCHANGE)
     assert result == 0, ctypes.get_errno()
+
+
+def move_once(first, second):
+    """Returns a disturbance that swaps two names."""
+    return lambda run: exchange(first, second)
+
+
+def keep_moving(first, second):
+    """Returns a disturbance that swaps two names back and forth until the run ends."""
+    def disturb(run):
+        while run.poll() is None:
+            exchange(first, second)
+    return disturb
 
 
 def start(*arguments, cwd=None):
@@ -27,16 +45,33 @@ def finish(run):
     return run.returncode, report, messages
 
 
-def run_held(arguments, disturb, cwd=None):
-    """Calls `disturb` with the run while that waits for its first FILE, which is an empty pipe."""
+def run_held(arguments, disturb, cwd=None, contents=""):
+    """Calls `disturb` with the run while that waits for its first FILE, a pipe of `contents`."""
     pipe = os.path.abspath("held")
     os.mkfifo(pipe)
     run = start("--allow-from", pipe, *arguments, cwd=cwd)
-    with open(pipe, "w"):
+    with open(pipe, "w") as writer:
         disturb(run)
+        writer.write(contents)
     outcome = finish(run)
     os.unlink(pipe)
     return outcome
+
+
+def watch(folder):
+    """Returns a file that becomes readable once the folder is listed."""
+    watcher = libc.inotify_init()
+    assert libc.inotify_add_watch(watcher, folder.encode(), IN_ACCESS) >= 0, ctypes.get_errno()
+    return open(watcher, "rb")
+
+
+def run_watched(folder, disturb):
+    """Calls `disturb` with the run once that has begun to list the folder."""
+    with watch(folder) as listed:
+        run = start(folder)
+        assert select.select([listed], [], [], 60)[0], "the folder was never listed"
+        disturb(run)
+        return finish(run)
 
 
 def moments(count, arguments, cwd=None):

@@ -5,16 +5,7 @@ The run has to report on one of the two, or else refuse and give that as the rea
 """
 import os
 
-from runs import exchange, finish, moments, run_disturbed, start
-
-
-def move_on(run):
-    exchange(name, other)
-
-
-def keep_moving(run):
-    while run.poll() is None:
-        exchange(name, other)
+from runs import finish, keep_moving, moments, move_once, run_disturbed, start
 
 
 def was_stopped_before_main(outcome, folder):
@@ -35,9 +26,9 @@ assert [code for code, _, _ in reports] == [0, 0], reports
 for name, other in [("current", "next"), ("one", "two")]:
     for folder in [name, os.path.abspath(f"{name}/app")]:
         changed = (2, "", f"linktrace: {folder} changed as the run began\n")
-        for move in [move_on, keep_moving]:
+        for move in [move_once, keep_moving]:
             for delay in moments(100, [folder]):
-                outcome = run_disturbed([folder], delay, move)
+                outcome = run_disturbed([folder], delay, move(name, other))
                 if move is keep_moving and was_stopped_before_main(outcome, folder):
                     continue
                 assert outcome in [*reports, changed], (folder, move.__name__, outcome)
