@@ -51,11 +51,20 @@ def kernel_verdict(root, path):
 
 
 class Stop(Exception):
-    """Has a verdict and its reason."""
+    """Says why a link isn't sound. Only one that's outside has a destination."""
+
+    def __init__(self, verdict, reason, destination=None):
+        super().__init__(verdict, reason, destination)
 
 
-def leads_to(start, names):
-    return "\n  it leads to " + start + "/".join(name for name in names if name not in ("", "."))
+Finding = collections.namedtuple("Finding", "link hops verdict reason destination")
+
+# What a folder has before any place is allowed, with its findings in the report's order.
+Walk = collections.namedtuple("Walk", "folder findings sound_links")
+
+
+def spelled(names):
+    return "/".join(name for name in names if name not in ("", "."))
 
 
 def follow(folder, link, hops, waiting, rest):
@@ -70,7 +79,7 @@ def follow(folder, link, hops, waiting, rest):
     names = target.split("/")
     if target.startswith("/"):
         reason = "an absolute target names a place on the machine, not in what is shipped"
-        raise Stop("outside", reason + leads_to("/", names + rest))
+        raise Stop("outside", reason, "/" + spelled(names + rest))
 
     here = link.split("/")[:-1]
     for at, name in enumerate(names):
@@ -79,7 +88,7 @@ def follow(folder, link, hops, waiting, rest):
         if name == "..":
             if not here:
                 reason = f'a ".." in the target of {link} steps out of the deployment folder'
-                raise Stop("outside", reason + leads_to("", names[at:] + rest))
+                raise Stop("outside", reason, spelled(names[at:] + rest))
             here.pop()
         elif name not in ("", "."):
             here.append(name)
@@ -91,48 +100,87 @@ def follow(folder, link, hops, waiting, rest):
     return here
 
 
-def covers(place, destination):
-    own, names = place.split("/"), destination.split("/")
-    return names[:len(own)] == own and ".." not in names[len(own):]
-
-
-def plain_report(folder, links, places=None, limit=None):
-    report, counts = "", dict.fromkeys(["outside", "looping", "dangling", "unresolved"], 0)
-    allowed, left_out = {}, 0
+def plain_walk(folder, links):
+    findings = []
     for link in sorted(links, key=lambda link: link.split("/")):
         hops = []
         try:
             follow(folder, link, hops, [], [])
         except Stop as stop:
-            verdict, reason = stop.args
-            destination = reason.partition("it leads to ")[2]
-            if any(covers(place, destination) for place in places or []):
-                allowed[link] = destination
-                continue
-            counts[verdict] += 1
-            is_early = limit is None or sum(counts.values()) <= limit
-            if is_early or verdict in ("outside", "unresolved"):
-                report += f"{verdict}: {link}\n{''.join(hops)}  {reason}\n\n"
-            else:
-                left_out += 1
-            if places is None and limit is None:
-                chain_lengths[len(hops)] += 1
-    if left_out:
-        report += f"not shown: {left_out} finding{'' if left_out == 1 else 's'}\n"
+            findings.append(Finding(link, hops, *stop.args))
+    return Walk(folder, findings, len(links) - len(findings))
 
-    top = "".join(f"allowed: {link} leads to {to}\n" for link, to in allowed.items())
-    for place in sorted(set(places or [])):
-        if not any(covers(place, destination) for destination in allowed.values()):
-            top += f"unused: {place}\n"
-    top += "\n" if top else ""
 
-    sound = len(links) - sum(counts.values()) - len(allowed)
-    sound_links = f"{sound} sound link{'' if sound == 1 else 's'}"
-    allowed_count = "" if places is None else f", {len(allowed)} allowed"
-    if not report:
-        return f"{top}passed: {sound_links}{allowed_count}\n"
-    totals = ", ".join(f"{count} {verdict}" for verdict, count in counts.items())
-    return f"{top}{report}FAILED: {totals}{allowed_count}, and {sound_links}\n"
+def covers(place, destination):
+    own, names = place.split("/"), destination.split("/")
+    return names[:len(own)] == own and ".." not in names[len(own):]
+
+
+def apply_places(findings, places):
+    """Returns the links that are allowed, the findings that remain and the unused places."""
+    allowed, remaining, unused = [], [], set(places)
+    for finding in findings:
+        leaves = finding.verdict == "outside"
+        covering = {place for place in places if leaves and covers(place, finding.destination)}
+        (allowed if covering else remaining).append(finding)
+        unused -= covering
+    return allowed, remaining, sorted(unused)
+
+
+def apply_limit(findings, limit):
+    """Returns the findings that are shown."""
+    if limit is None:
+        return findings
+    later = [found for found in findings[limit:] if found.verdict in ("outside", "unresolved")]
+    return findings[:limit] + later
+
+
+def counted(number, noun):
+    return f"{number} {noun}{'' if number == 1 else 's'}"
+
+
+def word_finding(finding):
+    text = f"{finding.verdict}: {finding.link}\n{''.join(finding.hops)}  {finding.reason}\n"
+    if finding.verdict == "outside":
+        text += f"  it leads to {finding.destination}\n"
+    return text + "\n"
+
+
+def word_last_line(findings, sound_links, allowed, counts_allowed):
+    sound = counted(sound_links, "sound link")
+    allowed_count = f", {len(allowed)} allowed" if counts_allowed else ""
+    if not findings:
+        return f"passed: {sound}{allowed_count}\n"
+    counts = collections.Counter(finding.verdict for finding in findings)
+    verdicts = ["outside", "looping", "dangling", "unresolved"]
+    totals = ", ".join(f"{counts[verdict]} {verdict}" for verdict in verdicts)
+    return f"FAILED: {totals}{allowed_count}, and {sound}\n"
+
+
+def plain_report(walk, places, limit):
+    allowed, findings, unused = apply_places(walk.findings, places)
+    shown = apply_limit(findings, limit)
+
+    parts = [f"allowed: {each.link} leads to {each.destination}\n" for each in allowed]
+    parts += [f"unused: {place}\n" for place in unused]
+    if parts:
+        parts.append("\n")
+    parts += map(word_finding, shown)
+    if left_out := len(findings) - len(shown):
+        parts.append(f"not shown: {counted(left_out, 'finding')}\n")
+    parts.append(word_last_line(findings, walk.sound_links, allowed, counts_allowed=bool(places)))
+    return "".join(parts)
+
+
+def run_and_compare(walk, places=(), limit=None):
+    """Runs the program, and returns the run if its whole report is the plain one."""
+    command = [os.environ["PROGRAM"], walk.folder, *(f"--allow={place}" for place in places)]
+    if limit is not None:
+        command.append(f"--max-findings={limit}")
+    run = subprocess.run(command, capture_output=True, text=True)
+    plain = plain_report(walk, places, limit)
+    assert run.stdout == plain, f"{command}: expected\n{plain}\nand the report is\n{run.stdout}"
+    return run
 
 
 def random_target(rng):
@@ -163,15 +211,13 @@ def random_place(rng):
     return start + "/".join(rng.choices(NAMES, k=rng.choice([1, 1, 2])))
 
 
-def compare_with_limit(seed, folder, links, places, whole):
+def compare_with_limit(seed, walk, places, whole):
     """Repeats the run `whole` with a limit, from 0 to one more than it has findings."""
     last_line = whole.stdout.splitlines()[-1]
     verdict = "(?:outside|looping|dangling|unresolved)"
     total = sum(map(int, re.findall(rf"(\d+) {verdict}", last_line)))
-    limit = random.Random(f"limit {seed} {places}").randint(0, total + 1)
-    run = subprocess.run([*whole.args, f"--max-findings={limit}"], capture_output=True, text=True)
-    plain = plain_report(folder, links, places, limit)
-    assert run.stdout == plain, f"seed {seed}: expected\n{plain}\nand the report is\n{run.stdout}"
+    limit = random.Random(f"limit {seed} {places or None}").randint(0, total + 1)
+    run = run_and_compare(walk, places, limit)
 
     # Whatever the rules say, the limit mustn't change the outcome, lose a finding or hide a way out.
     assert (run.returncode, run.stdout.splitlines()[-1]) == (whole.returncode, last_line), seed
@@ -183,32 +229,30 @@ def compare_with_limit(seed, folder, links, places, whole):
     limited_runs["below" if limit < total else "at" if limit == total else "above"] += 1
 
 
-def compare_with_places(seed, folder, links, verdicts, report):
+def compare_with_places(seed, walk, verdicts):
     rng = random.Random(f"places {seed}")
     places = [random_place(rng) for _ in range(rng.randint(1, 6))]
 
     # Those seldom cover a link, so add the first few names of some real destinations.
-    for destination in re.findall(r"leads to (.*)", report):
+    for destination in (found.destination for found in walk.findings if found.verdict == "outside"):
         names = destination.split("/")
         place = "/".join(names[:rng.randint(min(2, len(names)), len(names))])
         if re.fullmatch(r"(/|(\.\./)+)((a|b|\.c|\.\.\.)(/|$))+", place):
             places.append(place)
 
-    command = [os.environ["PROGRAM"], folder, *(f"--allow={place}" for place in places)]
-    run = subprocess.run(command, capture_output=True, text=True)
-    plain = plain_report(folder, links, places)
-    assert run.stdout == plain, f"seed {seed}: expected\n{plain}\nand the report is\n{run.stdout}"
+    run = run_and_compare(walk, places)
 
     # Whatever the rules say, a link that's let through has to really end up in one of the places.
+    folder = walk.folder
     allowed = re.findall(r"^allowed: (\S*)", run.stdout, re.MULTILINE)
     real_places = tuple(os.path.realpath(os.path.join(folder, place)) + "/" for place in places)
     for link in allowed:
         assert verdicts[link] == "outside", (seed, link)
         assert (os.path.realpath(f"{folder}/{link}") + "/").startswith(real_places), (seed, link)
-    passes = all(verdicts[link] == "sound" or link in allowed for link in links)
+    passes = all(verdict == "sound" or link in allowed for link, verdict in verdicts.items())
     assert run.returncode == (0 if passes else 1), f"seed {seed}: exit code {run.returncode}"
     place_lines.update(re.findall(r"^(allowed|unused):", run.stdout, re.MULTILINE))
-    compare_with_limit(seed, folder, links, places, run)
+    compare_with_limit(seed, walk, places, run)
 
 
 def compare(seed):
@@ -220,15 +264,15 @@ def compare(seed):
     os.close(root)
     bad = {link: verdict for link, verdict in expected.items() if verdict != "sound"}
 
-    run = subprocess.run([os.environ["PROGRAM"], folder], capture_output=True, text=True)
+    walk = plain_walk(folder, links)
+    chain_lengths.update(len(finding.hops) for finding in walk.findings)
+    run = run_and_compare(walk)
     found = re.findall(r"^(outside|looping|dangling|unresolved): (.*)$", run.stdout, re.MULTILINE)
     reported = {link: verdict for verdict, link in found}
     assert reported == bad, f"seed {seed}: the kernel says {bad}, and the report is\n{run.stdout}"
     assert run.returncode == (1 if bad else 0), f"seed {seed}: exit code {run.returncode}"
-    plain = plain_report(folder, links)
-    assert run.stdout == plain, f"seed {seed}: expected\n{plain}\nand the report is\n{run.stdout}"
-    compare_with_limit(seed, folder, links, None, run)
-    compare_with_places(seed, folder, links, expected, plain)
+    compare_with_limit(seed, walk, [], run)
+    compare_with_places(seed, walk, expected)
     return expected.values()
 
 
