@@ -1,10 +1,13 @@
 # Release Link Tracer
 
-`linktrace FOLDER` follows every symbolic link in a deployment folder, one hop at a time, and shows
-the ones that loop, dangle or lead outside. It fails if there are any, so a release script can stop.
-Places outside that a release is meant to use can be allowed.
+Run `linktrace FOLDER` on a deployment folder just before you ship it, to learn whether its symbolic
+links are sound. It follows every link, one hop at a time, and shows the ones that loop, dangle or
+lead outside the folder. It fails if there are any, so a release script can stop. If a release is
+meant to use some places outside, you can allow those.
 
-It's for Linux, and building it needs a C compiler. Keep `out/linktrace.foreign` beside the program.
+## Checking a release
+The program is for Linux, and building it needs Stet and a C compiler. Run this from the top of the
+project. If you move the program, keep `out/linktrace.foreign` beside it.
 
     stet release -o out/linktrace
 
@@ -22,6 +25,9 @@ Here a link seems to stay in `config`, but gets out through a linked directory:
 
     FAILED: 1 outside, 0 looping, 0 dangling, 0 unresolved, and 1 sound link
 
+That report has one *finding*. A finding names a link, lists each link that was followed from there
+(a *hop*), and says what went wrong. It begins with one of four verdicts.
+
 | Verdict | Meaning |
 |-|-|
 | outside | A `..` steps above the folder, or a target is absolute. Tracing stops there, so it's outside even if it would come back, unless it's allowed. |
@@ -29,7 +35,7 @@ Here a link seems to stay in `config`, but gets out through a linked directory:
 | dangling | A name doesn't exist, or a file is used as a folder. |
 | unresolved | It takes over 40 hops (Linux's own limit), a target or the path of a link or folder below FOLDER is over 2,048 bytes, a folder is over 256 deep, or something can't be read. |
 
-It exits with 0 if every link is sound or allowed, and 1 if anything gets one of those verdicts. It
+A run exits with 0 if every link is sound or allowed, and with 1 if there are any findings. It
 *refuses*, by exiting with 2 and saying why, if the folder can't be listed, the command line or a
 place is wrong, a FILE can't be read, or it meets one of the limits below. It exits with 2 as well
 if the report can't be written, but on a pipe whose reader has gone it ends by SIGPIPE (141 in a
@@ -99,8 +105,15 @@ read from wherever it leads by then,** which may be another release. That includ
 when FOLDER is relative, a link to `current/places`, and any part of a FILE's path that's outside
 the release, after a `..` or a link has taken it out.
 
-The sandbox sets some limits too:
+100,000 ordinary links take under a second, even with 10,000 places. Destinations are kept in memory
+until they're printed, and a contrived one of 40 longest targets takes 80 KB.
 
+The folder is read by C code in a sandbox, which has some limits too:
+
+- It stops the C code from changing anything, and from opening a folder or file outside FOLDER,
+  apart from the system's. **It can also read all of /usr (with /usr/local), /bin, /lib, /lib64 and
+  /nix/store,** its own code in `linktrace.foreign`, and a few files such as /etc/localtime and
+  /dev/urandom. It doesn't limit `readlink` or `stat`.
 - It's given its folder as the program starts. If FOLDER moves in those first few milliseconds, the
   run reports on one of the two releases, or refuses and says that FOLDER changed as the run began.
   Run it again. A link that moves twice within an instant may get a refusal from Stet's runtime
@@ -112,96 +125,70 @@ The sandbox sets some limits too:
   and reports it as unresolved, or exits with 2 if it's FOLDER or above it. Run it as that user.
 - It has to be able to find a FILE that's named through FOLDER. So one that leads into such a
   folder, or to /dev/stdin, is refused. Name it directly instead.
+- If its process dies after entering FOLDER, the run ends when it next needs the C code, with 101
+  and no report.
 
-## How it works
-Sandboxed C (`src/deployment.c`) enters FOLDER, and from there lists folders and calls `readlink`.
-`src/survey.stet` gathers its answers into a tree, and `src/tracing.stet` resolves each link in that
-tree. `src/places.stet` finds the places that cover a destination. 100,000 ordinary links take under
-a second, even with 10,000 places. Destinations are kept in memory until they're printed, and a
-contrived one of 40 longest targets takes 80 KB.
+## What you can rely on
+Each rule here is proved, for every folder and any options. The proofs take the C code's word for
+what's on the disk. They say which lines the report has, but **what each line says is only tested,**
+even the last line's "passed" or "FAILED", so have your script go by the exit code. They don't show
+that a run ends or never breaks down, but a run that breaks down fails.
 
-## What's proved
-The proofs take the C code's word for what's on the disk, and call what it found the *tree*. An
-entry there is *unknown* if it couldn't be read or is past a limit.
-
-The proofs say which lines the report has. What each line says is only tested, even the last line's
-"passed" or "FAILED". They don't show that a run ends or never panics, but a panic fails the run.
-
-**The survey,** against `src/evidence.stet`:
-- Each folder in the tree has every name that was listed for it and no other, as the type that was
-  listed, or else marked as unknown. Each link has the target that `readlink` gave for its path.
-- A target is only used if `readlink` left room in its buffer.
-- An entry is only unknown if it's past a limit, or the C code failed to read it.
-- It only asks about FOLDER, and about folders and links that were listed below it, within the
-  limits. So it never goes through a link, unless one takes a folder's place during the run.
-  Nothing else in the program reads the disk, except to find and read a FILE, and to ask whether
-  FOLDER has been deleted.
-
-**The tracer,** against the rules of path resolution in `src/meaning.stet`, which has no hop limit
-and shares no code with it:
-- Each verdict of outside or dangling is right, and so is each destination. A link that resolves in
-  40 hops always passes.
-- A path that resolves is never called a loop, however many hops it takes or links it repeats.
-- It only gives up on a link that can't be resolved in 40 hops, or meets something unknown. So a
-  loop never passes, but it's only tested that it's called looping and not unresolved.
-- A finding's hops are the links that its path really goes through, in order, repeats included. The
-  chain is complete, except that it stops at 40 hops, or where a loop comes back.
-
-**The places:**
-- Each place is an argument of `--allow` or a line of a FILE that isn't a comment, with only its `.`
-  and empty names and a line's final carriage return dropped. Reading them opens only the FILEs.
-- A FILE that's found to be named through FOLDER is only read if it has the device and inode that
-  the C code gave for the rest of its path. Telling which are named that way is only tested.
-- A link is allowed exactly when it leaves within 40 hops, for a destination that has all of a
-  place's names and then no `..`. Wherever the release is, such a destination really ends at or
-  below that place, provided that it meets no other link after leaving the folder.
-- The unused places are exactly those that cover no allowed link.
-
-**The run:**
-- It enters the folder once, before it reads a FILE or anything in the folder. The proof doesn't
-  cover the sandbox, which looks the name up as the program starts.
-- There's only a report if the C code said, after the survey, that the folder hadn't been deleted.
-- Apart from `--help`, it exits with 0 only if every link in that tree is allowed, or resolves in 40
-  hops without ever leaving it, and nothing in the tree is unknown.
-- Such a folder passes, unless it can't be entered or listed, it's been deleted, the command line or
-  a FILE is refused, or the report can't be written.
-- Every link that leaves is in the report, allowed or not, and so is everything unresolved, whatever
-  the options are.
-- The report has each allowed link once, and each unused place. Without `--max-findings` it has each
-  finding once too. A finding has a line for each of its hops, in order.
-- With `--max-findings N` it has just the first N findings and the later ones that are outside or
-  unresolved, and a `not shown` line exactly when that leaves some out. N changes nothing else in
-  the report, or whether the folder passes.
+- **A bad release never passes.** Apart from `--help`, a run exits with 0 only if nothing is
+  unresolved, and every link is allowed or resolves in 40 hops without ever leaving the folder.
+  Nothing that was listed is skipped, and a target that may have been cut short is never trusted.
+- **A good release passes,** unless it can't be entered or listed, it's been deleted, the command
+  line or a FILE is refused, or the report can't be written. Nothing is called unresolved unless it
+  meets a limit or something that can't be read.
+- **No way out is hidden.** Every link that leaves is named in the report, allowed or not, and so is
+  everything unresolved. `--max-findings N` leaves out just the looping and dangling links after the
+  first N findings, and adds a `not shown` line exactly when it does. It changes nothing else.
+  Without it, the report has each finding once. It always has each allowed link once.
+- **The findings are right.** A link that's called outside or dangling really is, and its
+  destination is right. A path that resolves is never called a loop, however many links it repeats.
+  The hops are the links that a path really goes through, in order. None is left out, though they
+  stop at 40, or where a loop comes back.
+- **Only your places are allowed.** No place is made up or widened. A link is allowed exactly when
+  it leaves within 40 hops for a place, or goes on from one with no `..`. It then really ends at or
+  below that place, provided that it meets no other link after leaving the folder. The places that
+  are listed as unused are exactly those that cover no allowed link.
+- **The report is about one release.** A run enters the folder once, before it reads anything, and
+  only reports if the folder hasn't been deleted once it's all been read. A FILE that's found to be
+  named through FOLDER is only read if it's the very file that its path leads to from that release.
+  The proof doesn't cover the sandbox, which looks FOLDER up as the program starts.
+- **It stays in the folder.** It looks outside only to find and read a FILE. It never goes through a
+  link to read the folder's contents, unless one takes a folder's place during the run.
 
 ## What's only tested
-- That the C code's answers match the disk. `test/entries.py` tries hidden and odd names, special
-  files and a folder of 70,000 links. `test/faults.sh` builds the program on a failing disk, and
-  breaks a listing at each of its calls in turn. `test/moving_midway.py` moves and replaces the folder's
-  name during a run.
-- What a run does when it's disturbed. `test/killing.py` kills the sandbox's process, and
-  `test/moving_at_start.py` and `test/own_places.py` move FOLDER, at random moments from start to finish.
-  `test/deleting.py` deletes it.
-- That those rules of resolution are Linux's. `test/kernel.py` compares the verdicts with the
-  kernel's, on 500 random folders. It runs each again with places, and checks where each allowed
-  link really ends.
-- Which texts count as places, that both options are passed on with no place lost, and the line
-  number of a bad one. `test/allow.sh` tries files, pipes and names that aren't UTF-8.
-- What each line of the report says: its words, the names in it and their escaping, the entry that
-  a reason blames, and the counts. Also the order of the lines, and that no unused place is
-  repeated. `test/kernel.py` compares whole reports with a plain walk of the disk, since the kernel
-  doesn't say which links it followed.
-- Which texts count as an N, and that the last one is used (`test/max_findings.sh`). That the
-  findings shown and the number not shown add up to the last line's counts, which `test/kernel.py`
-  checks on its random folders.
-- That an error exits with 2, and which folders the sandbox refuses. The part about root is only
-  tested when the tests run as root.
+These are covered by the tests in `src/` and the scripts in `test/`, and not by proofs.
 
-## What's checked at run time
-- The sandbox stops the C code from changing anything, and from opening a folder or file outside
-  FOLDER, apart from the system's. **It can also read all of /usr (with /usr/local), /bin, /lib,
-  /lib64 and /nix/store,** its own code in `linktrace.foreign`, and a few files such as
-  /etc/localtime and /dev/urandom. It doesn't limit `readlink` or `stat`.
-- If the sandbox's process dies after entering FOLDER, the next question for it ends the run, with
-  101 and no report.
-- Each name that the C code lists is checked not to be empty, `.` or `..`, or to have a slash or a
-  zero byte. One that does stops the run with a panic.
+- The C code sees what's really on the disk, including hidden and odd names, special files and very
+  large folders (`entries.py`), and a failing disk never gives a partial answer (`faults.sh`).
+- Links are resolved as Linux resolves them, and a loop, which is proved never to pass, is called
+  looping and not unresolved. `kernel.py` compares 500 random folders with the kernel's verdicts.
+- Each line of the report has the right words, names, quoting and counts, and each reason blames the
+  right entry. The lines are in order, no unused place is repeated, and the findings shown and not
+  shown add up to the last line. `kernel.py` compares whole reports with a plain walk of the disk.
+- The options are read as described above: which texts count as a place or an N, that no place is
+  lost, which line of a FILE is blamed, and that the last N is used (`allow.sh`, `max_findings.sh`).
+  The same goes for telling which FILEs are named through FOLDER (`own_places.py`).
+- A run gives a true report or none if FOLDER is moved (`moving_at_start.py`, `moving_midway.py`) or
+  deleted (`deleting.py`), or if the sandbox's process is killed (`killing.py`).
+- A refusal exits with 2 and says why (`refusals.sh`), and the sandbox refuses the folders that are
+  listed under Limits (`sandbox.sh`). The part about root is only tested when the tests run as root.
+
+Two things are checked on every run instead. The sandbox holds the C code to its limits. And if the
+C code lists a name that's empty, `.` or `..`, or has a slash or a zero byte, the run breaks down.
+
+## Finding your way in the code
+`check_release` in `src/main.stet` has the steps of a run, which use these modules in `src/`:
+
+1. `deployment` is the sandboxed C, which enters FOLDER, lists folders and calls `readlink`.
+2. `given` reads the places, and `own_file` makes sure that a FILE is the release's own.
+3. `survey` gathers the C code's answers into a `tree`.
+4. `audit` resolves each link with `tracing`, and looks its `destination` up in `places`.
+5. `report` prints the findings that `selection` chooses, using `wording` and `quoting`.
+
+If a step fails, `refusal` says why. The proofs judge the survey by `evidence`, and tracing by the
+rules of path resolution in `meaning`, so keep those two apart from the code that they check.
+`stet prove` checks the proofs, and `stet test --scripts` runs all of the tests.
