@@ -6,12 +6,12 @@ import ./places { Place }
 import ./tracing { verdict }
 import ./tree { Id, Tree }
 
-pub fn positions_to_show(findings: [audit.Finding], max_findings: Size?) -> List<Size> {
+pub fn positions_to_show(findings: [Finding], max_findings: Size?) -> List<Size> {
   // It has the first N, and each later one that's outside or unresolved, once each and in order.
   claim every at, finding in findings {
     result.has(at)
       == (at < (max_findings else findings.size)
-        or tracing.verdict(finding.problem) is :outside | :unresolved)
+        or verdict(finding.problem) is :outside | :unresolved)
   }
 
   claim result.size <= findings.size and every at in result { at < findings.size }
@@ -20,9 +20,7 @@ pub fn positions_to_show(findings: [audit.Finding], max_findings: Size?) -> List
   limit = max_findings else findings.size
   var positions = List<Size>()
   for at, finding in findings {
-    if at < limit or tracing.verdict(finding.problem) is :outside | :unresolved {
-      positions.push(at)
-    }
+    if at < limit or verdict(finding.problem) is :outside | :unresolved { positions.push(at) }
   }
 
   positions
