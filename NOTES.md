@@ -30,10 +30,7 @@
 - The 40 hops count every link that's followed, repeats included. So a loop or a way out that's
   further off than that is unresolved.
 - Only a link's first problem is reported: `gone/../..` dangles. A link that leads to a bad link
-  gets the same verdict, unless it runs out of hops. But each link that leaves is allowed or not by
-  its own destination.
-- A place is used if it covers some link's destination, even if another place covers that too. A
-  destination that names the place and then has a `..` doesn't use it.
+  gets the same verdict, unless it runs out of hops.
 - Only the first bad place or unreadable FILE is reported. A FILE's lines are counted from 1,
   skipped ones included, and spaces and a byte-order mark are part of a line.
 - A folder that can't be listed or entered, or is past a limit, is itself reported as unresolved,

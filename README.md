@@ -62,7 +62,8 @@ and empty names are dropped, and nothing is canceled. A relative destination sta
 - A link that would be outside is allowed if its own destination is a place, or a place followed by
   more names, none of them `..`. Whole names are compared, byte for byte, so `../shared` doesn't
   cover `../shared-old`, or the same folder by its absolute path.
-- A place that covers no link is listed as unused, which doesn't fail the run.
+- A place that covers no link is listed as unused, which doesn't fail the run. If two places cover a
+  link, both are used. A destination that names a place and then has a `..` doesn't use it.
 
 **Whether a destination exists isn't checked.** Nothing in a place is looked at, so a link that's
 kept there may dangle, loop or lead on to anywhere. The same goes for a place that leads back into
@@ -111,9 +112,9 @@ until they're printed, and a contrived one of 40 longest targets takes 80 KB.
 The folder is read by C code in a sandbox, which has some limits too:
 
 - It stops the C code from changing anything, and from opening a folder or file outside FOLDER,
-  apart from the system's. **It can also read all of /usr (with /usr/local), /bin, /lib, /lib64 and
-  /nix/store,** its own code in `linktrace.foreign`, and a few files such as /etc/localtime and
-  /dev/urandom. It doesn't limit `readlink` or `stat`.
+  apart from the system's. **The C code can also read all of /usr (with /usr/local), /bin, /lib,
+  /lib64 and /nix/store,** its own code in `linktrace.foreign`, and a few files such as
+  /etc/localtime and /dev/urandom. The sandbox doesn't limit `readlink` or `stat`.
 - It's given its folder as the program starts. If FOLDER moves in those first few milliseconds, the
   run reports on one of the two releases, or refuses and says that FOLDER changed as the run began.
   Run it again. A link that moves twice within an instant may get a refusal from Stet's runtime
